@@ -1,0 +1,19 @@
+import ./rollback { Undoable }
+
+// A structure that remembers what's done to it.
+pub data Recorder { items: List<Int> = [], times_added: Map<Int, Int> = Map() }
+
+pub Recorder is Undoable {
+  fn add(edit self, item: Int) {
+    @items.push(item)
+    @times_added.increment(item)
+  }
+
+  fn roll_back(edit self) {
+    _ = @items.pop() else panic("there was nothing to roll back")
+  }
+}
+
+pub fn Recorder.most_additions(self) -> Int { @times_added.values().max() else 0 }
+
+pub fn Recorder.total_additions(self) -> Int { @times_added.values().sum() }

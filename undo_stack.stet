@@ -1,0 +1,36 @@
+// Keeps a structure together with a list of what was added to it. The queues reach their structure
+// only through this module, so however they reorder the list, the structure follows it.
+
+import ./rollback { Undoable }
+
+// The tag is what a queue needs to remember about the item.
+pub data Entry<Item: Owned, Tag: Owned> { item: Item, tag: Tag }
+
+pub type UndoStack<S: Undoable + Owned, Tag: Owned> {
+  pub readonly structure: S,
+  // The additions that haven't been rolled back. The last is the latest, and is the stack's top.
+  pub readonly entries: List<Entry<S.Item, Tag>>,
+}
+
+pub fn UndoStack.new(take structure: S) -> UndoStack<S, Tag> {
+  UndoStack { structure, entries: [] }
+}
+
+pub fn UndoStack.push(edit self, take item: S.Item, take tag: Tag) {
+  @structure.add(item)
+  @entries.push(Entry { item, tag })
+}
+
+pub fn UndoStack.pop(edit self) -> Entry<S.Item, Tag> {
+  require @entries.size > 0
+
+  @structure.roll_back()
+  @entries.remove(@entries.size - 1)
+}
+
+// Rolls back every entry, and returns the structure as it was given.
+pub fn UndoStack.into_structure(take self) -> S {
+  var stack = take self
+  while stack.entries.size > 0 { _ = stack.pop() }
+  take stack.structure
+}
