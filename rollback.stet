@@ -3,7 +3,7 @@
 
 pub module
 
-part queue
+part queue, priority_queue
 
 import ./undo_stack { Entry, UndoStack }
 

@@ -1,0 +1,96 @@
+import random
+import sim
+import tasks
+
+import ./helpers { Recorder }
+
+test "the lowest priority leaves first, and the oldest of those that tie" {
+  var queue = PriorityQueue<Recorder>.new(Recorder {})
+  queue.push(1, priority: 5)
+  queue.push(2, priority: Int.max_value())
+  queue.push(3, priority: Int.min_value())
+  queue.push(4, priority: 5)
+  expect queue.pop() == 3 and queue.lowest_priority() == 5
+  queue.push(5, priority: 5)
+  expect queue.structure().items.sorted() == [1, 2, 4, 5]
+  expect queue.pop() == 1 and queue.pop() == 4 and queue.pop() == 5 and queue.pop() == 2
+  expect queue.is_empty() and queue.pop() is none and queue.lowest_priority() is none
+}
+
+test "a priority can be of any ordered type" {
+  var queue = PriorityQueue<Recorder, (F64, Text)>.new(Recorder {})
+  queue.push(1, (0.5, "pear"))
+  queue.push(2, (0.5, "fig"))
+  queue.push(3, (F64.infinity(), "apple"))
+  expect queue.pop() == 2 and queue.pop() == 1 and queue.pop() == 3
+}
+
+fn push_one(priority: F64) {
+  var queue = PriorityQueue<Recorder, F64>.new(Recorder {})
+  queue.push(1, priority)
+}
+
+test "a NaN priority panics" {
+  sim.allow_panics(1)
+  expect tasks.isolated(() => push_one(0.0)) succeeds
+  expect tasks.isolated(() => push_one(0.0 / 0.0)) fails tasks.StopReport { .. }
+}
+
+test "a priority queue leaves alone what the structure already held" {
+  var queue = PriorityQueue<Recorder>.new(Recorder { items: [9, 8] })
+  expect queue.pop() is none
+  for item in 0..3 { queue.push(item, priority: item) }
+  expect queue.pop() == 0
+  expect queue.structure().items.starts_with([9, 8])
+  expect queue.into_structure().items == [9, 8]
+}
+
+type SmallNumber = Int where 0 <= it <= 9
+data Round { priorities: List<SmallNumber>, pops: SmallNumber }
+data Waiting { item: Int, priority: Int }
+
+test "a priority queue agrees with a plain list" (rounds: List<Round>) {
+  var queue = PriorityQueue<Recorder>.new(Recorder {}), model = List<Waiting>(), next = 0
+  for round in rounds {
+    for priority in round.priorities {
+      queue.push(next, priority)
+      model.push(Waiting { item: next, priority })
+      next += 1
+      expect queue.structure().items.sorted() == model.map(waiting => waiting.item)
+    }
+
+    for _ in 0..round.pops {
+      expect queue.lowest_priority() == model.map(waiting => waiting.priority).min()
+      leaving = model.find_min_by(waiting => (waiting.priority, waiting.item))
+      expect queue.pop() == leaving.map(at => model.remove(at).item)
+      expect queue.structure().items.sorted() == model.map(waiting => waiting.item)
+    }
+
+    expect queue.size() == model.size
+  }
+}
+
+type Pattern = rising | falling | equal | scattered | deadlines | zigzag
+
+test "a priority queue makes a logarithmic number of additions, on average" {
+  pattern = each(Pattern.all)
+  size = 1000
+  pushes = 4 * size
+  var queue = PriorityQueue<Recorder>.new(Recorder {}), rng = random.new(1)
+  for item in 0..pushes {
+    priority = match pattern {
+      :rising => item
+      :falling => -item
+      :equal => 0
+      :scattered => rng.below(size)
+      :deadlines => item + rng.below(2 * size)
+      :zigzag => if item % 2 == 0 { item } else { -item }
+    }
+
+    queue.push(item, priority)
+    if queue.size() == size { queue.pop() }
+  }
+
+  while not queue.is_empty() { queue.pop() }
+  expect queue.structure().total_additions() <= 2 * size.bit_width() * pushes
+}
