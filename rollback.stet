@@ -3,8 +3,9 @@
 
 pub module
 
-part queue, priority_queue
+part timeline, queue, priority_queue
 
+import ./schedule { Span }
 import ./undo_stack { Entry, UndoStack }
 
 // A structure that can take an item and roll it back. Items are added again in other orders, so its

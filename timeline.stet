@@ -1,0 +1,87 @@
+part of rollback
+
+// An item is alive at `from`, and up to but not at `until`. With no `until`, it never leaves.
+pub data Lifetime<Item, Time = Int> { item: Item, from: Time, until: Time? = none }
+
+// A dated question. `about` is whatever your query needs to know, or `()` if it needs nothing.
+pub data Question<About, Time = Int> { at: Time, about: About }
+
+// Why a timeline was refused. Each case holds a position in the list that it names.
+pub type BadTimeline =
+  | lifetime_ends_before_start(Size)
+  | lifetime_has_nan(Size)
+  | question_has_nan(Size)
+
+BadTimeline is Shown {
+  fn text(self) -> Text {
+    match self {
+      :lifetime_ends_before_start(index) => "lifetime {index} ends before it starts"
+      :lifetime_has_nan(index) => "lifetime {index} has a time that isn't a number"
+      :question_has_nan(index) => "question {index} has a time that isn't a number"
+    }
+  }
+}
+
+// Returns an answer for each question, in the order that they're listed. Neither list has to be
+// sorted.
+//
+// It calls `query` once for each question, from the earliest to the latest, while the structure
+// holds the items that are alive at that time. Whatever the structure already holds stays in it,
+// and it's left as it was found, even if `query` fails.
+pub fn answer_timeline<S: Undoable, Time: Ordered + Copy, About, Answer: Owned, E>(
+  edit structure: S,
+  lifetimes: [Lifetime<S.Item, Time>],
+  questions: [Question<About, Time>],
+  query: fn(S, About) -> Answer fails E,
+) -> List<Answer> fails BadTimeline | E {
+  check_times(lifetimes, questions)
+  if questions.is_empty() { return [] }
+
+  order = questions.sorted_indexes((a, b) => a.at < b.at)
+  var spans = spans_of(lifetimes, order.map(index => questions[index].at))
+  var answers = List<Answer?>.filled_by(questions.size, _ => none)
+  schedule.visit(edit structure, lifetimes, edit spans, 0, order.size, (current, turn) => {
+    index = order[turn]
+    answers[index] = some(query(current, questions[index].about))
+  })
+
+  List.filled_by(
+    answers.size,
+    index => answers[index].take() else panic("every question has a turn"),
+  )
+}
+
+// A NaN is the one time that isn't equal to itself. It has no place in the order, and would make
+// other questions' answers wrong.
+fn check_times<Item, About, Time: Ordered>(
+  lifetimes: [Lifetime<Item, Time>],
+  questions: [Question<About, Time>],
+) fails BadTimeline {
+  for index, lifetime in lifetimes {
+    if lifetime.from != lifetime.from or lifetime.until != lifetime.until {
+      fail :lifetime_has_nan(index)
+    }
+
+    if lifetime.until is some(until) and until < lifetime.from {
+      fail :lifetime_ends_before_start(index)
+    }
+  }
+
+  for index, question in questions {
+    if question.at != question.at { fail :question_has_nan(index) }
+  }
+}
+
+// Finds the turns at which each item is alive, given the turns' times, which are in order.
+fn spans_of<Item, Time: Ordered>(lifetimes: [Lifetime<Item, Time>], times: [Time]) -> List<Span> {
+  List.filled_by(lifetimes.size, index => {
+    lifetime = lifetimes[index]
+    start = turns_before(times, lifetime.from)
+    end = if lifetime.until is some(until) { turns_before(times, until) } else { times.size }
+    Span { lifetime: index, start, end }
+  })
+}
+
+fn turns_before<Time: Ordered>(times: [Time], limit: Time) -> Size {
+  times.partition_point(time => time < limit)
+}

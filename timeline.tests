@@ -1,0 +1,109 @@
+import ./helpers { Recorder }
+
+// Returns what a structure holds at each of the times.
+fn held_at<Time: Ordered + Copy>(
+  lifetimes: [Lifetime<Int, Time>],
+  times: [Time],
+) -> List<List<Int>> {
+  var recorder = Recorder {}
+  questions = times.map(at => Question<(), Time> { at, about: () })
+  answer_timeline(edit recorder, lifetimes, questions, (held, _) => held.items.sorted())
+}
+
+test "an item is alive at its start, and not at its end" {
+  lifetimes = [
+    Lifetime { item: 1, from: 10, until: 20 },
+    Lifetime { item: 2, from: 20 },
+    Lifetime { item: 3, from: 10, until: 10 },
+  ]
+
+  expect held_at(lifetimes, [20, 9, 19, 10, 20]) == [[2], [], [1], [1], [2]]
+}
+
+test "an item with overlapping lifetimes is held once for each" {
+  lifetimes = [Lifetime { item: 1, from: 0, until: 2 }, Lifetime { item: 1, from: 1, until: 3 }]
+  expect held_at(lifetimes, [0, 1, 2, 3]) == [[1], [1, 1], [1], []]
+}
+
+test "times can be at the ends of their range" {
+  first = Int.min_value()
+  last = Int.max_value()
+  lifetimes = [Lifetime { item: 1, from: first, until: last }, Lifetime { item: 2, from: last }]
+  expect held_at(lifetimes, [last, first]) == [[2], [1]]
+}
+
+test "a time can be of any ordered type" {
+  now = Clock.now()
+  expect held_at([Lifetime { item: 1, from: now, until: now + 1h }], [now + 1h, now + 59m])
+    == [[], [1]]
+  expect held_at([Lifetime { item: 1, from: 0.0 }], [-0.5, -0.0, F64.infinity()]) == [[], [1], [1]]
+}
+
+test "a timeline that makes no sense is refused" {
+  nan = 0.0 / 0.0
+  good = Lifetime { item: 1, from: 1.0, until: 2.0 }
+  expect held_at([good, Lifetime { ..good, from: 3.0 }], []) fails :lifetime_ends_before_start(1)
+  expect held_at([good, Lifetime { ..good, from: nan }], [1.0]) fails :lifetime_has_nan(1)
+  expect held_at([Lifetime { ..good, until: nan }], [1.0]) fails :lifetime_has_nan(0)
+  expect held_at([good], [1.0, 2.0, nan]) fails :question_has_nan(2)
+}
+
+data Stopped {}
+
+test "a query's failure stops the timeline, and the structure is put back" {
+  stop_at = each(0..7)
+  lifetimes = List.filled_by(7, item => Lifetime { item, from: item - 2, until: item + 3 })
+  questions = List.filled_by(7, at => Question { at, about: at })
+  var recorder = Recorder { items: [99] }, asked = 0
+  expect answer_timeline(edit recorder, lifetimes, questions, (_, at) => {
+    asked += 1
+    if at == stop_at { fail Stopped {} }
+  }) fails Stopped {}
+
+  expect recorder.items == [99] and asked == stop_at + 1
+}
+
+type Day = Int where -12 <= it <= 12
+type Days = Int where 0 <= it <= 24
+data Stay { from: Day, length: Days? }
+
+test "a timeline agrees with looking at every item" (stays: List<Stay>, days: List<Day>) {
+  lifetimes = List.filled_by(stays.size, item => {
+    stay = stays[item]
+    Lifetime<Int> { item, from: stay.from, until: stay.length.map(length => stay.from + length) }
+  })
+
+  questions = List.filled_by(days.size, index => Question<Int> { at: days[index], about: index })
+  var recorder = Recorder { items: [-1] }, asked = List<Int>()
+  answers = answer_timeline(edit recorder, lifetimes, questions, (held, index) => {
+    asked.push(index)
+    (index, held.items.sorted())
+  })
+
+  expect recorder.items == [-1] and answers.size == days.size
+  expect asked == List.filled_by(days.size, index => index).sorted_by(index => (days[index], index))
+  for index, day in days {
+    var alive: List<Int> = [-1]
+    for item, stay in stays {
+      has_left = stay.length is some(length) and day - stay.from >= length
+      if day >= stay.from and not has_left { alive.push(item) }
+    }
+
+    expect answers[index] == (index, alive)
+  }
+}
+
+test "every possible lifetime is added a logarithmic number of times" {
+  count = each(0..=33)
+  var lifetimes = List<Lifetime<Int>>(), recorder = Recorder {}
+  for until in 0..=count {
+    for start in 0..=until {
+      lifetimes.push(Lifetime<Int> { item: lifetimes.size, from: start, until })
+    }
+  }
+
+  questions = List.filled_by(count, at => Question { at, about: () })
+  sizes = answer_timeline(edit recorder, lifetimes, questions, (held, _) => held.items.size)
+  for at, size in sizes { expect size == (at + 1) * (count - at) }
+  expect recorder.most_additions() <= 2 * count.bit_width()
+}
