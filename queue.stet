@@ -6,25 +6,44 @@ type Half = front | back
 
 // Keeps a structure up to date as items arrive, and leave oldest first.
 pub type Queue<S: Undoable + Owned> { stack: UndoStack<S, Half>, front_size: Size }
+  claim @front_size == items_in(@stack.entries, :front).size
 
 // Starts an empty queue. Whatever the structure already holds stays in it.
 pub fn Queue.new(take structure: S) -> Queue<S> {
+  claim result.items().size == 0
+
   Queue { stack: UndoStack.new(structure), front_size: 0 }
 }
 
 // Returns the structure to query, which holds exactly the queue's items.
-pub fn Queue.structure(self) -> read S { @stack.structure }
+pub fn Queue.structure(self) -> read S {
+  claim identical(result, @stack.structure)
 
-pub fn Queue.size(self) -> Size { @stack.entries.size }
+  @stack.structure
+}
+
+pub fn Queue.size(self) -> Size {
+  claim result == @items().size
+
+  @stack.entries.size
+}
 
 pub fn Queue.is_empty(self) -> Bool { @size() == 0 }
 
 // Adds an item, with one addition to the structure.
-pub fn Queue.push(edit self, take item: S.Item) { @stack.push(item, :back) }
+pub fn Queue.push(edit self, take item: S.Item) {
+  claim identical(@items(), (old self).items() + [old item])
+
+  @stack.push(item, :back)
+}
 
 // Removes the oldest item and returns it, or returns none if the queue is empty. One call may redo
 // every addition, but each item is only added a logarithmic number of times in its whole stay.
 pub fn Queue.pop(edit self) -> ignorable S.Item? {
+  claim (result is none) == ((old self).items().size == 0)
+  claim if result is some(oldest) { identical([oldest] + @items(), (old self).items()) }
+  claim if result is none { identical(self, old self) }
+
   if @is_empty() { return none }
 
   if @front_size == 0 {
@@ -46,15 +65,44 @@ pub fn Queue.into_structure(take self) -> S { (take @stack).into_structure() }
 
 // Turns the stack upside down.
 fn move_all_to_front<S: Undoable + Owned>(edit stack: UndoStack<S, Half>) {
+  proved require items_in(stack.entries, :front).size == 0
+  claim identical(items_in(stack.entries, :front).reversed(), items_in(old stack.entries, :back))
+  claim items_in(stack.entries, :back).size == 0
+
   var newest_first = List<S.Item>()
-  while stack.entries.size > 0 { newest_first.push(stack.pop().item) }
-  for item in take newest_first { stack.push(item, :front) }
+  while stack.entries.size > 0 {
+    invariant items_in(stack.entries, :front).size == 0
+    invariant identical(
+      items_in(stack.entries, :back) + newest_first.reversed(),
+      items_in(old stack.entries, :back),
+    )
+
+    newest_first.push(stack.pop().item)
+  }
+
+  spec lifted = newest_first
+  for done, item in take newest_first {
+    invariant identical(items_in(stack.entries, :front), lifted[..done])
+    invariant items_in(stack.entries, :back).size == 0
+
+    stack.push(item, :front)
+  }
 }
 
 // Brings the `count` oldest items to the top, and keeps the order within each half.
 fn raise_front<S: Undoable + Owned>(edit stack: UndoStack<S, Half>, count: Int) {
+  proved require 0 < count <= items_in(stack.entries, :front).size
+  spec old_front = items_in(old stack.entries, :front)
+  spec old_back = items_in(old stack.entries, :back)
+  claim identical(items_in(stack.entries, :front), old_front)
+  claim identical(items_in(stack.entries, :back), old_back)
+  claim stack.entries.last() is some(top) and top.tag is :front
+
   var front = List<S.Item>(), back = List<S.Item>()
   while front.size < count {
+    invariant identical(items_in(stack.entries, :front) + front.reversed(), old_front)
+    invariant identical(items_in(stack.entries, :back) + back.reversed(), old_back)
+
     Entry { item, tag } = stack.pop()
     match tag {
       :front => front.push(item)
@@ -62,8 +110,52 @@ fn raise_front<S: Undoable + Owned>(edit stack: UndoStack<S, Half>, count: Int) 
     }
   }
 
-  while back.pop() is some(item) { stack.push(item, :back) }
-  while front.pop() is some(item) { stack.push(item, :front) }
+  while back.pop() is some(item) {
+    invariant identical(items_in(stack.entries, :front) + front.reversed(), old_front)
+    invariant identical(items_in(stack.entries, :back) + back.reversed(), old_back)
+
+    stack.push(item, :back)
+  }
+
+  while front.pop() is some(item) {
+    invariant identical(items_in(stack.entries, :front) + front.reversed(), old_front)
+    invariant identical(items_in(stack.entries, :back), old_back)
+    invariant front.size > 0 or (stack.entries.last() is some(top) and top.tag is :front)
+
+    stack.push(item, :front)
+  }
 }
 
-fn lowest_bit(number: Size) -> Int { number & -number }
+fn lowest_bit(number: Size) -> Int {
+  claim if number > 0 { 0 < result <= number }
+
+  number & -number
+}
+
+// The queue's items, oldest first. It's for claims, and is never compiled.
+pub spec fn Queue.items(self) -> [S.Item] {
+  items_in(@stack.entries, :front).reversed() + items_in(@stack.entries, :back)
+}
+
+// One half's items, from the bottom of the stack up.
+spec fn items_in<Item: Owned>(entries: [Entry<Item, Half>], half: Half) -> [Item] {
+  entries.filter(entry => entry.tag == half).map(entry => entry.item)
+}
+
+// The additions that stand in a queue's structure are exactly the queue's items.
+pub proof fn Queue.holds_its_items(self) {
+  claim is_permutation(@stack.held(), @items())
+
+  prove every item in @stack.held() + @items() {
+    @stack.held().count_of(item) == @items().count_of(item)
+  } by {
+    halves_add_up(@stack.entries, item)
+  }
+}
+
+proof fn halves_add_up<Item: Owned>(entries: [Entry<Item, Half>], item: Item) {
+  claim entries.map(entry => entry.item).count_of(item)
+    == items_in(entries, :front).count_of(item) + items_in(entries, :back).count_of(item)
+
+  if entries.size > 0 { halves_add_up(entries[..entries.size - 1], item) }
+}

@@ -13,16 +13,21 @@ pub type UndoStack<S: Undoable + Owned, Tag: Owned> {
 }
 
 pub fn UndoStack.new(take structure: S) -> UndoStack<S, Tag> {
+  claim result.entries.is_empty() and identical(result.structure, old structure)
+
   UndoStack { structure, entries: [] }
 }
 
 pub fn UndoStack.push(edit self, take item: S.Item, take tag: Tag) {
+  claim identical(@entries, old @entries + [Entry { item: old item, tag: old tag }])
+
   @structure.add(item)
   @entries.push(Entry { item, tag })
 }
 
 pub fn UndoStack.pop(edit self) -> Entry<S.Item, Tag> {
   require @entries.size > 0
+  claim identical(@entries + [result], old @entries)
 
   @structure.roll_back()
   @entries.remove(@entries.size - 1)
@@ -34,3 +39,6 @@ pub fn UndoStack.into_structure(take self) -> S {
   while stack.entries.size > 0 { _ = stack.pop() }
   take stack.structure
 }
+
+// The items that have been added to the structure and not rolled back, in the order of adding.
+pub spec fn UndoStack.held(self) -> [S.Item] { @entries.map(entry => entry.item) }
