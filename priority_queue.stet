@@ -19,21 +19,40 @@ pub type PriorityQueue<S: Undoable + Owned, Priority: Ordered + Owned = Int> {
   stack: UndoStack<S, Ranked<Priority>>,
   next_arrival: Int,
 }
+  claim knows_lowest_ranks(@stack.entries)
+  // The next item will count as newer than all that are here.
+  claim every waiting in ranked_items(@stack.entries) { waiting.rank.arrival < @next_arrival }
 
 // Starts an empty queue. Whatever the structure already holds stays in it.
 pub fn PriorityQueue.new(take structure: S) -> PriorityQueue<S, Priority> {
+  claim result.items().size == 0
+
   PriorityQueue { stack: UndoStack.new(structure), next_arrival: 0 }
 }
 
 // Returns the structure to query, which holds exactly the queue's items.
-pub fn PriorityQueue.structure(self) -> read S { @stack.structure }
+pub fn PriorityQueue.structure(self) -> read S {
+  claim identical(result, @stack.structure)
 
-pub fn PriorityQueue.size(self) -> Size { @stack.entries.size }
+  @stack.structure
+}
+
+pub fn PriorityQueue.size(self) -> Size {
+  claim result == @items().size
+
+  @stack.entries.size
+}
 
 pub fn PriorityQueue.is_empty(self) -> Bool { @size() == 0 }
 
 // Returns the priority of the item that would leave next, in constant time.
 pub fn PriorityQueue.lowest_priority(self) -> read Priority? {
+  claim (result is none) == (@items().size == 0)
+  claim if result is some(lowest) {
+    @items().any(waiting => waiting.rank.priority == lowest)
+      and @items().all(waiting => lowest <= waiting.rank.priority)
+  }
+
   top = try @stack.entries.last()
   @stack.entries[top.tag.lowest_at].tag.rank.priority
 }
@@ -43,6 +62,9 @@ pub fn PriorityQueue.push(edit self, take item: S.Item, take priority: Priority)
   // A NaN has no place in the order, and would make other items leave out of turn.
   require priority == priority
 
+  spec rank = Rank { priority: old priority, arrival: old @next_arrival }
+  claim identical(@items(), (old self).items() + [Waiting { item: old item, rank }])
+
   push_ranked(edit @stack, item, Rank { priority, arrival: @next_arrival })
   @next_arrival += 1
 }
@@ -50,9 +72,27 @@ pub fn PriorityQueue.push(edit self, take item: S.Item, take priority: Priority)
 // Removes the item with the lowest priority and returns it, or returns none if the queue is empty.
 // One call may redo every addition, but the average over all calls is logarithmic in the size.
 pub fn PriorityQueue.pop(edit self) -> ignorable S.Item? {
+  claim (result is none) == ((old self).items().size == 0)
+  claim if result is none { identical(self, old self) }
+  claim if result is some(item) {
+    any left in (old self).items() {
+      identical(left.item, item)
+        and is_permutation(@items() + [left], (old self).items())
+        and every other in @items() { leaves_no_later(left.rank, other.rank) }
+    }
+  }
+
   top = try @stack.entries.last()
   if top.tag.lowest_at != @size() - 1 { sort_from(edit @stack, where_to_sort_from(@stack.entries)) }
-  @stack.pop().item
+
+  spec before = ranked_items(@stack.entries)
+  spec leaving = before[before.size - 1]
+  prove is_permutation(before, (old self).items())
+  prove any waiting in (old self).items() { identical(waiting, leaving) }
+  prove every other in before { leaves_no_later(leaving.rank, other.rank) }
+  entry = @stack.pop()
+  prove identical(ranked_items(@stack.entries) + [leaving], before)
+  take entry.item
 }
 
 // Removes every item, and returns the structure as it was given.
@@ -63,6 +103,13 @@ fn push_ranked<S: Undoable + Owned, Priority: Ordered + Owned>(
   take item: S.Item,
   take rank: Rank<Priority>,
 ) {
+  proved require knows_lowest_ranks(stack.entries)
+  claim knows_lowest_ranks(stack.entries)
+  claim identical(
+    ranked_items(stack.entries),
+    ranked_items(old stack.entries) + [Waiting { item: old item, rank: old rank }],
+  )
+
   var lowest_at = stack.entries.size
   if stack.entries.last() is some(top) and lowest_rank(stack.entries).is_before(rank) {
     lowest_at = top.tag.lowest_at
@@ -85,6 +132,9 @@ fn lowest_rank<Item: Owned, Priority: Ordered + Owned>(
 fn where_to_sort_from<Item: Owned, Priority: Ordered + Owned>(
   entries: [Entry<Item, Ranked<Priority>>],
 ) -> Size {
+  proved require entries.size > 0 and knows_lowest_ranks(entries)
+  claim result <= entries[entries.size - 1].tag.lowest_at
+
   var depth = 2
   while depth < entries.size {
     start = entries.size - depth
@@ -102,10 +152,65 @@ fn sort_from<S: Undoable + Owned, Priority: Ordered + Owned>(
   edit stack: UndoStack<S, Ranked<Priority>>,
   start: Size,
 ) {
+  proved require stack.entries.size > 0 and knows_lowest_ranks(stack.entries)
+  proved require start <= stack.entries[stack.entries.size - 1].tag.lowest_at
+  claim knows_lowest_ranks(stack.entries)
+  claim is_permutation(ranked_items(stack.entries), ranked_items(old stack.entries))
+  claim stack.entries.last() is some(top)
+    and every other in ranked_items(old stack.entries) { leaves_no_later(top.tag.rank, other.rank) }
+
   var lifted = List<Entry<S.Item, Ranked<Priority>>>()
-  while stack.entries.size > start { lifted.push(stack.pop()) }
+  while stack.entries.size > start {
+    invariant identical(stack.entries + lifted.reversed(), old stack.entries)
+    invariant knows_lowest_ranks(stack.entries)
+
+    lifted.push(stack.pop())
+  }
+
+  spec lowest = (old stack.entries)[(old stack.entries)[old stack.entries.size - 1].tag.lowest_at]
+  prove any entry in lifted { identical(entry, lowest) }
   lifted.sort_with((a, b) => a.tag.rank.is_before(b.tag.rank))
+  prove leaves_no_later(lifted[0].tag.rank, lowest.tag.rank)
+  prove is_permutation(stack.entries + lifted.reversed(), old stack.entries)
+  spec sorted = ranked_items(stack.entries + lifted.reversed())
+  prove is_permutation(sorted, ranked_items(old stack.entries))
+  prove identical(sorted[sorted.size - 1].rank, lifted[0].tag.rank)
   while lifted.pop() is some(entry) {
+    invariant knows_lowest_ranks(stack.entries)
+    invariant identical(ranked_items(stack.entries) + ranked_items(lifted.reversed()), sorted)
+
     push_ranked(edit stack, take entry.item, take entry.tag.rank)
   }
+}
+
+data Waiting<Item: Owned, Priority: Ordered + Owned> { item: Item, rank: Rank<Priority> }
+
+// The queue's items with their ranks, in no particular order. It's for claims, and is never
+// compiled.
+spec fn PriorityQueue.items(self) -> [Waiting<S.Item, Priority>] { ranked_items(@stack.entries) }
+
+spec fn ranked_items<Item: Owned, Priority: Ordered + Owned>(
+  entries: [Entry<Item, Ranked<Priority>>],
+) -> [Waiting<Item, Priority>] {
+  entries.map(entry => Waiting { item: entry.item, rank: entry.tag.rank })
+}
+
+spec fn leaves_no_later<Priority: Ordered + Owned>(a: Rank<Priority>, b: Rank<Priority>) -> Bool {
+  if a.priority == b.priority { a.arrival <= b.arrival } else { a.priority < b.priority }
+}
+
+// Every entry's `lowest_at` is right.
+spec fn knows_lowest_ranks<Item: Owned, Priority: Ordered + Owned>(
+  entries: [Entry<Item, Ranked<Priority>>],
+) -> Bool {
+  every at, entry in entries {
+    entry.tag.lowest_at <= at and every other in 0..=at {
+      leaves_no_later(entries[entry.tag.lowest_at].tag.rank, entries[other].tag.rank)
+    }
+  }
+}
+
+// The additions that stand in a priority queue's structure are exactly the queue's items.
+pub proof fn PriorityQueue.holds_its_items(self) {
+  claim identical(@stack.held(), @items().map(waiting => waiting.item))
 }

@@ -47,14 +47,14 @@ test "a priority queue leaves alone what the structure already held" {
 
 type SmallNumber = Int where 0 <= it <= 9
 data Round { priorities: List<SmallNumber>, pops: SmallNumber }
-data Waiting { item: Int, priority: Int }
+data ModelItem { item: Int, priority: Int }
 
 test "a priority queue agrees with a plain list" (rounds: List<Round>) {
-  var queue = PriorityQueue<Recorder>.new(Recorder {}), model = List<Waiting>(), next = 0
+  var queue = PriorityQueue<Recorder>.new(Recorder {}), model = List<ModelItem>(), next = 0
   for round in rounds {
     for priority in round.priorities {
       queue.push(next, priority)
-      model.push(Waiting { item: next, priority })
+      model.push(ModelItem { item: next, priority })
       next += 1
       expect queue.structure().items.sorted() == model.map(waiting => waiting.item)
     }
