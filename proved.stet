@@ -2,7 +2,8 @@
 // proved for the types that it's given, so this gives it a structure that hides nothing: a list of
 // its items, in the order that they were added.
 
-import ./rollback { Undoable }
+import ./ledger { Ledger }
+import ./rollback { Lifetime, Question, Undoable }
 import ./undo_stack { UndoStack }
 
 pub data Pile { items: List<Int> }
@@ -30,4 +31,41 @@ pub fn use_undo_stack(pile: Pile, steps: [Step]) -> UndoStack<Pile, ()> {
   }
 
   stack
+}
+
+// A ledger is true to its structure: an addition or a rollback changes both in the same way.
+pub fn use_ledger(
+  edit pile: Pile,
+  base: [Int],
+  lifetimes: [Lifetime<Int>],
+  to_add: Size?,
+  edit calls: ProofOnly<Ledger>,
+) {
+  proved require to_add is not none or calls.held.size > 0
+  proved require pile.items == base + items_at(calls.held, lifetimes)
+  claim pile.items == base + items_at(calls.held, lifetimes)
+
+  if to_add is some(index) {
+    ledger.add(edit pile, lifetimes, index, edit calls)
+  } else {
+    ledger.roll_back(edit pile, edit calls)
+  }
+}
+
+spec fn items_at(indexes: [Int], lifetimes: [Lifetime<Int>]) -> [Int] {
+  indexes.map(index => lifetimes.get(index)?.item else 0)
+}
+
+pub data Refused {}
+
+// This has a timeline's claims proved for a query that may fail.
+pub fn use_timeline(
+  edit pile: Pile,
+  lifetimes: [Lifetime<Int>],
+  questions: [Question<Bool>],
+) -> List<Int> {
+  rollback.answer_timeline(edit pile, lifetimes, questions, (current, should_fail) => {
+    if should_fail { fail Refused {} }
+    Int(current.items.size)
+  })
 }

@@ -5,7 +5,8 @@ pub module
 
 part timeline, queue, priority_queue
 
-import ./schedule { Span }
+import ./ledger { Ledger }
+import ./schedule
 import ./undo_stack { Entry, UndoStack }
 
 // A structure that can take an item and roll it back. Items are added again in other orders, so its

@@ -35,12 +35,12 @@ pub fn answer_timeline<S: Undoable, Time: Ordered + Copy, About, Answer: Owned, 
   query: fn(S, About) -> Answer fails E,
 ) -> List<Answer> fails BadTimeline | E {
   check_times(lifetimes, questions)
-  if questions.is_empty() { return [] }
 
   order = questions.sorted_indexes((a, b) => a.at < b.at)
-  var spans = spans_of(lifetimes, order.map(index => questions[index].at))
+  times = order.map(index => questions[index].at)
+  var calls: ProofOnly<Ledger> = proof_only(Ledger {})
   var answers = List<Answer?>.filled_by(questions.size, _ => none)
-  schedule.visit(edit structure, lifetimes, edit spans, 0, order.size, (current, turn) => {
+  schedule.run(edit structure, lifetimes, times, edit calls, (current, turn) => {
     index = order[turn]
     answers[index] = some(query(current, questions[index].about))
   })
@@ -70,18 +70,4 @@ fn check_times<Item, About, Time: Ordered>(
   for index, question in questions {
     if question.at != question.at { fail :question_has_nan(index) }
   }
-}
-
-// Finds the turns at which each item is alive, given the turns' times, which are in order.
-fn spans_of<Item, Time: Ordered>(lifetimes: [Lifetime<Item, Time>], times: [Time]) -> List<Span> {
-  List.filled_by(lifetimes.size, index => {
-    lifetime = lifetimes[index]
-    start = turns_before(times, lifetime.from)
-    end = if lifetime.until is some(until) { turns_before(times, until) } else { times.size }
-    Span { lifetime: index, start, end }
-  })
-}
-
-fn turns_before<Time: Ordered>(times: [Time], limit: Time) -> Size {
-  times.partition_point(time => time < limit)
 }
