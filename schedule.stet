@@ -26,7 +26,16 @@ pub fn run<S: Undoable, Time: Ordered, E>(
 
   // Every addition is rolled back, even if `ask` fails.
   claim calls.held.size == 0
+
+  // At each turn, every item that's alive is held once, and nothing else is held.
   claim if succeeds { calls.held_when_asked.size == times.size }
+  claim if succeeds {
+    every turn, time in times {
+      every index: Int {
+        calls.held_when_asked[turn].count_of(index) == Int(is_alive(lifetimes, index, time))
+      }
+    }
+  }
 
   if times.is_empty() { return }
   var spans = spans_of(lifetimes, times)
@@ -35,15 +44,34 @@ pub fn run<S: Undoable, Time: Ordered, E>(
 
 // Finds the turns at which each item is alive, given the turns' times, which are in order.
 fn spans_of<Item, Time: Ordered>(lifetimes: [Lifetime<Item, Time>], times: [Time]) -> List<Span> {
-  List.filled_by(lifetimes.size, index => {
-    lifetime = lifetimes[index]
+  proved require times.is_sorted()
+  claim every turn, time in times {
+    every index: Int {
+      copies_at(result, index, turn) == Int(is_alive(lifetimes, index, time))
+    }
+  }
+
+  var spans = List<Span>()
+  for position, lifetime in lifetimes {
+    invariant every turn, time in times {
+      every index: Int {
+        copies_at(spans, index, turn) == Int(index < position and is_alive(lifetimes, index, time))
+      }
+    }
+
     start = turns_before(times, lifetime.from)
     end = if lifetime.until is some(until) { turns_before(times, until) } else { times.size }
-    Span { lifetime: index, start, end }
-  })
+    prove every turn, time in times { (start <= turn < end) == is_alive(lifetimes, position, time) }
+    if start < end { spans.push(Span { lifetime: position, start, end }) }
+  }
+
+  spans
 }
 
 fn turns_before<Time: Ordered>(times: [Time], limit: Time) -> Size {
+  proved require times.is_sorted()
+  claim every turn, time in times { (turn < result) == (time < limit) }
+
   times.partition_point(time => time < limit)
 }
 
@@ -62,11 +90,35 @@ fn visit<S: Undoable, Time, E>(
   proved require calls.held_when_asked.size == low
   claim calls.held == old calls.held
   claim if succeeds { calls.held_when_asked.size == high }
+  claim is_permutation(spans, old spans)
+  claim if succeeds { calls.held_when_asked[..low] == old calls.held_when_asked }
+  claim if succeeds {
+    every turn in low..high {
+      every index: Int {
+        calls.held_when_asked[turn].count_of(index)
+          == (old calls.held).count_of(index) + copies_at(old spans, index, turn)
+      }
+    }
+  }
+
   decreases high - low
 
   overlapping = move_to_front(edit spans, span => span.start < high and low < span.end)
   covering =
     move_to_front(edit spans[..overlapping], span => span.start <= low and high <= span.end)
+  spec partial = spans[covering..overlapping]
+  spec parted = spans
+  prove is_permutation(parted, old spans)
+  prove every turn in low..high {
+    every index: Int {
+      copies_at(old spans, index, turn)
+        == indexes_of(spans[..covering]).count_of(index) + copies_at(partial, index, turn)
+    }
+  } by {
+    order_is_ignored(spans, old spans)
+    copies_in_parts(spans, covering, overlapping, index, turn)
+  }
+
   add_all(edit structure, lifetimes, spans[..covering], edit calls)
 
   {
@@ -83,6 +135,7 @@ fn visit<S: Undoable, Time, E>(
         edit calls,
         ask,
       )
+      proof order_is_ignored(spans[covering..overlapping], partial)
       visit(
         edit structure,
         lifetimes,
@@ -130,8 +183,14 @@ fn roll_back_latest<S: Undoable>(edit structure: S, count: Size, edit calls: Pro
 
 // Moves the spans that pass the test ahead of the others, and returns how many there are.
 fn move_to_front(edit spans: [Span], is_wanted: fn(Span) -> Bool) -> Size {
+  claim result <= spans.size and is_permutation(spans, old spans)
+  claim every at, span in spans { is_wanted(span) == (at < result) }
+
   var count: Size = 0
   for at in 0..spans.size {
+    invariant count <= at and is_permutation(spans, old spans)
+    invariant every done in 0..at { is_wanted(spans[done]) == (done < count) }
+
     // Swapping every span avoids a branch that's hard to predict.
     wanted = is_wanted(spans[at])
     spans.swap(at, count)
@@ -142,6 +201,52 @@ fn move_to_front(edit spans: [Span], is_wanted: fn(Span) -> Bool) -> Size {
 }
 
 spec fn after_adding(calls: Ledger, spans: [Span]) -> Ledger {
-  indexes = spans.map(span => Int(span.lifetime))
+  indexes = indexes_of(spans)
   Ledger { ..calls, held: calls.held + indexes, added: calls.added + indexes }
+}
+
+spec fn indexes_of(spans: [Span]) -> [Int] { spans.map(span => Int(span.lifetime)) }
+
+// Whether there's a lifetime at this index, whose item is alive at this time.
+spec fn is_alive<Item, Time: Ordered>(
+  lifetimes: [Lifetime<Item, Time>],
+  index: Int,
+  time: Time,
+) -> Bool {
+  if not 0 <= index < lifetimes.size { return false }
+  has_left = lifetimes[index].until is some(until) and until <= time
+  lifetimes[index].from <= time and not has_left
+}
+
+// How many copies of one lifetime's item these spans call for at a turn.
+spec fn copies_at(spans: [Span], index: Int, turn: Int) -> Int {
+  spans.count(span => span.lifetime == index and span.start <= turn < span.end)
+}
+
+proof fn order_is_ignored(a: [Span], b: [Span]) {
+  require is_permutation(a, b)
+  claim every index: Int {
+    every turn: Int { copies_at(a, index, turn) == copies_at(b, index, turn) }
+  }
+}
+
+proof fn copies_in_parts(spans: [Span], covering: Int, overlapping: Int, index: Int, turn: Int) {
+  require 0 <= covering <= overlapping <= spans.size
+  require every span in spans[..covering] { span.start <= turn < span.end }
+  require every span in spans[overlapping..] { not span.start <= turn < span.end }
+  claim copies_at(spans, index, turn)
+    == indexes_of(spans[..covering]).count_of(index)
+      + copies_at(spans[covering..overlapping], index, turn)
+
+  prove spans == spans[..covering] + spans[covering..overlapping] + spans[overlapping..]
+  prove copies_at(spans[overlapping..], index, turn) == 0
+
+  copies_when_all_alive(spans[..covering], index, turn)
+}
+
+proof fn copies_when_all_alive(spans: [Span], index: Int, turn: Int) {
+  require every span in spans { span.start <= turn < span.end }
+  claim copies_at(spans, index, turn) == indexes_of(spans).count_of(index)
+
+  if spans.size > 0 { copies_when_all_alive(spans[..spans.size - 1], index, turn) }
 }
