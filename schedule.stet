@@ -6,6 +6,8 @@
 // depth. The tree is never built. One list of spans is partitioned in place, so the memory needed
 // is linear.
 
+part proofs/schedule
+
 import ./ledger { Ledger }
 import ./rollback { Lifetime, Undoable }
 
@@ -37,14 +39,25 @@ pub fn run<S: Undoable, Time: Ordered, E>(
     }
   }
 
+  // No item is added more than twice for each binary digit in the number of turns.
+  claim if succeeds {
+    every index: Int { calls.added.count_of(index) <= 2 * times.size.bit_width() }
+  }
+
   if times.is_empty() { return }
   var spans = spans_of(lifetimes, times)
+  spec levels = times.size.bit_width()
+  prove every index: Int { additions(spans, index, 0, times.size) <= 2 * levels } by {
+    few_additions(spans, index, times.size, levels)
+  }
+
   visit(edit structure, lifetimes, edit spans, 0, times.size, edit calls, ask)
 }
 
 // Finds the turns at which each item is alive, given the turns' times, which are in order.
 fn spans_of<Item, Time: Ordered>(lifetimes: [Lifetime<Item, Time>], times: [Time]) -> List<Span> {
   proved require times.is_sorted()
+  claim every index: Int { result.count(span => span.lifetime == index) <= 1 }
   claim every turn, time in times {
     every index: Int {
       copies_at(result, index, turn) == Int(is_alive(lifetimes, index, time))
@@ -53,6 +66,10 @@ fn spans_of<Item, Time: Ordered>(lifetimes: [Lifetime<Item, Time>], times: [Time
 
   var spans = List<Span>()
   for position, lifetime in lifetimes {
+    invariant every index: Int {
+      spans.count(span => span.lifetime == index) <= Int(index < position)
+    }
+
     invariant every turn, time in times {
       every index: Int {
         copies_at(spans, index, turn) == Int(index < position and is_alive(lifetimes, index, time))
@@ -89,8 +106,8 @@ fn visit<S: Undoable, Time, E>(
   require low < high
   proved require calls.held_when_asked.size == low
   claim calls.held == old calls.held
+  claim if succeeds { is_permutation(spans, old spans) }
   claim if succeeds { calls.held_when_asked.size == high }
-  claim is_permutation(spans, old spans)
   claim if succeeds { calls.held_when_asked[..low] == old calls.held_when_asked }
   claim if succeeds {
     every turn in low..high {
@@ -101,24 +118,17 @@ fn visit<S: Undoable, Time, E>(
     }
   }
 
-  decreases high - low
-
-  overlapping = move_to_front(edit spans, span => span.start < high and low < span.end)
-  covering =
-    move_to_front(edit spans[..overlapping], span => span.start <= low and high <= span.end)
-  spec partial = spans[covering..overlapping]
-  spec parted = spans
-  prove is_permutation(parted, old spans)
-  prove every turn in low..high {
+  claim if succeeds {
     every index: Int {
-      copies_at(old spans, index, turn)
-        == indexes_of(spans[..covering]).count_of(index) + copies_at(partial, index, turn)
+      calls.added.count_of(index)
+        == (old calls.added).count_of(index) + additions(old spans, index, low, high)
     }
-  } by {
-    order_is_ignored(spans, old spans)
-    copies_in_parts(spans, covering, overlapping, index, turn)
   }
 
+  decreases high - low
+
+  (covering, overlapping) = group_spans(edit spans, low, high)
+  spec grouped = spans
   add_all(edit structure, lifetimes, spans[..covering], edit calls)
 
   {
@@ -126,25 +136,11 @@ fn visit<S: Undoable, Time, E>(
       ledger.ask(structure, low, edit calls, ask)
     } else {
       middle = (low + high) / 2
-      visit(
-        edit structure,
-        lifetimes,
-        edit spans[covering..overlapping],
-        low,
-        middle,
-        edit calls,
-        ask,
-      )
-      proof order_is_ignored(spans[covering..overlapping], partial)
-      visit(
-        edit structure,
-        lifetimes,
-        edit spans[covering..overlapping],
-        middle,
-        high,
-        edit calls,
-        ask,
-      )
+      edit partial = spans[covering..overlapping]
+      visit(edit structure, lifetimes, edit partial, low, middle, edit calls, ask)
+      proof copies_ignore_order(partial, grouped[covering..overlapping])
+      proof additions_ignore_order(partial, grouped[covering..overlapping], middle, high)
+      visit(edit structure, lifetimes, edit partial, middle, high, edit calls, ask)
     }
   } catch failure {
     roll_back_latest(edit structure, covering, edit calls)
@@ -152,6 +148,21 @@ fn visit<S: Undoable, Time, E>(
   }
 
   roll_back_latest(edit structure, covering, edit calls)
+  proof reordering_a_part(spans, grouped, covering, overlapping)
+}
+
+// Puts first the spans that cover all of `low..high`, and then those that cover only some of it.
+// Returns where each of those groups ends.
+fn group_spans(edit spans: [Span], low: Size, high: Size) -> (Size, Size) {
+  proved require low < high
+  claim result.0 <= result.1 <= spans.size and is_permutation(spans, old spans)
+  claim is_split(old spans, spans[..result.0], spans[result.0..result.1], low, high)
+
+  overlapping = move_to_front(edit spans, span => span.start < high and low < span.end)
+  covering =
+    move_to_front(edit spans[..overlapping], span => span.start <= low and high <= span.end)
+  proof grouping_splits(old spans, spans, covering, overlapping, low, high)
+  (covering, overlapping)
 }
 
 fn add_all<S: Undoable, Time>(
@@ -200,13 +211,6 @@ fn move_to_front(edit spans: [Span], is_wanted: fn(Span) -> Bool) -> Size {
   count
 }
 
-spec fn after_adding(calls: Ledger, spans: [Span]) -> Ledger {
-  indexes = indexes_of(spans)
-  Ledger { ..calls, held: calls.held + indexes, added: calls.added + indexes }
-}
-
-spec fn indexes_of(spans: [Span]) -> [Int] { spans.map(span => Int(span.lifetime)) }
-
 // Whether there's a lifetime at this index, whose item is alive at this time.
 spec fn is_alive<Item, Time: Ordered>(
   lifetimes: [Lifetime<Item, Time>],
@@ -216,37 +220,4 @@ spec fn is_alive<Item, Time: Ordered>(
   if not 0 <= index < lifetimes.size { return false }
   has_left = lifetimes[index].until is some(until) and until <= time
   lifetimes[index].from <= time and not has_left
-}
-
-// How many copies of one lifetime's item these spans call for at a turn.
-spec fn copies_at(spans: [Span], index: Int, turn: Int) -> Int {
-  spans.count(span => span.lifetime == index and span.start <= turn < span.end)
-}
-
-proof fn order_is_ignored(a: [Span], b: [Span]) {
-  require is_permutation(a, b)
-  claim every index: Int {
-    every turn: Int { copies_at(a, index, turn) == copies_at(b, index, turn) }
-  }
-}
-
-proof fn copies_in_parts(spans: [Span], covering: Int, overlapping: Int, index: Int, turn: Int) {
-  require 0 <= covering <= overlapping <= spans.size
-  require every span in spans[..covering] { span.start <= turn < span.end }
-  require every span in spans[overlapping..] { not span.start <= turn < span.end }
-  claim copies_at(spans, index, turn)
-    == indexes_of(spans[..covering]).count_of(index)
-      + copies_at(spans[covering..overlapping], index, turn)
-
-  prove spans == spans[..covering] + spans[covering..overlapping] + spans[overlapping..]
-  prove copies_at(spans[overlapping..], index, turn) == 0
-
-  copies_when_all_alive(spans[..covering], index, turn)
-}
-
-proof fn copies_when_all_alive(spans: [Span], index: Int, turn: Int) {
-  require every span in spans { span.start <= turn < span.end }
-  claim copies_at(spans, index, turn) == indexes_of(spans).count_of(index)
-
-  if spans.size > 0 { copies_when_all_alive(spans[..spans.size - 1], index, turn) }
 }
