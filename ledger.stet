@@ -1,11 +1,14 @@
 // A timeline reaches its structure only through these functions, which note each call in a ledger
 // so that claims can describe the calls. A ledger is only for proofs, and costs nothing at run
 // time.
+//
+// Keep these `internal`. If a `pub` function has a `proved require`, each program that uses the
+// package has to prove it again for its own types, and that fails for floats.
 
 import ./rollback { Lifetime, Undoable }
 
 // Each number is a position in the caller's list of lifetimes.
-pub spec data Ledger {
+internal spec data Ledger {
   // The additions that haven't been rolled back, with the latest last.
   held: List<Int> = [],
   // Every addition so far.
@@ -14,7 +17,7 @@ pub spec data Ledger {
   held_when_asked: List<List<Int>> = [],
 }
 
-pub fn add<S: Undoable, Time>(
+internal fn add<S: Undoable, Time>(
   edit structure: S,
   lifetimes: [Lifetime<S.Item, Time>],
   index: Size,
@@ -24,7 +27,7 @@ pub fn add<S: Undoable, Time>(
   calls = proof_only(Ledger { ..calls, held: calls.held + [index], added: calls.added + [index] })
 }
 
-pub fn roll_back<S: Undoable>(edit structure: S, edit calls: ProofOnly<Ledger>) {
+internal fn roll_back<S: Undoable>(edit structure: S, edit calls: ProofOnly<Ledger>) {
   // None of the caller's own additions is ever rolled back.
   proved require calls.held.size > 0
 
@@ -32,7 +35,7 @@ pub fn roll_back<S: Undoable>(edit structure: S, edit calls: ProofOnly<Ledger>) 
   calls = proof_only(Ledger { ..calls, held: calls.held[..calls.held.size - 1] })
 }
 
-pub fn ask<S, E>(
+internal fn ask<S, E>(
   structure: S,
   turn: Size,
   edit calls: ProofOnly<Ledger>,

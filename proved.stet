@@ -34,7 +34,7 @@ pub fn use_undo_stack(pile: Pile, steps: [Step]) -> UndoStack<Pile, ()> {
 }
 
 // A ledger is true to its structure: an addition or a rollback changes both in the same way.
-pub fn use_ledger(
+internal fn use_ledger(
   edit pile: Pile,
   base: [Int],
   lifetimes: [Lifetime<Int>],

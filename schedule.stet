@@ -15,8 +15,8 @@ import ./rollback { Lifetime, Undoable }
 data Span { lifetime: Size, start: Size, end: Size }
 
 // Calls `ask` with each turn, while the structure holds the items that are alive at that turn's
-// time.
-pub fn run<S: Undoable, Time: Ordered, E>(
+// time. It's `internal` for the reason that ledger.stet gives.
+internal fn run<S: Undoable, Time: Ordered, E>(
   edit structure: S,
   lifetimes: [Lifetime<S.Item, Time>],
   times: [Time],
