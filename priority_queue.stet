@@ -25,7 +25,7 @@ pub type PriorityQueue<S: Undoable + Owned, Priority: Ordered + Owned = Int> {
 
 // Starts an empty queue. Whatever the structure already holds stays in it.
 pub fn PriorityQueue.new(take structure: S) -> PriorityQueue<S, Priority> {
-  claim result.items().size == 0
+  claim result.items().size == 0 and identical(result.structure(), old structure)
 
   PriorityQueue { stack: UndoStack.new(structure), next_arrival: 0 }
 }

@@ -10,7 +10,7 @@ pub type Queue<S: Undoable + Owned> { stack: UndoStack<S, Half>, front_size: Siz
 
 // Starts an empty queue. Whatever the structure already holds stays in it.
 pub fn Queue.new(take structure: S) -> Queue<S> {
-  claim result.items().size == 0
+  claim result.items().size == 0 and identical(result.structure(), old structure)
 
   Queue { stack: UndoStack.new(structure), front_size: 0 }
 }
