@@ -12,3 +12,8 @@
 4. Every question gets its own answer, in the order that I listed them.
 5. A queue removes its oldest item, and a priority queue the one with the lowest priority. Neither loses or repeats any other.
 6. After a timeline, my structure is as it was, even if my query failed.
+
+## Other rules
+- Questions with the same time are asked in the order that they're listed.
+- A lifetime that ends when it starts is accepted. An item that no question would see is never added.
+- Items are never compared. One that's pushed twice, or has two overlapping lifetimes, is held twice.

@@ -1,3 +1,94 @@
 # rollback
 
-A Stet package that gives removal to a structure that can only add an item and undo its latest addition.
+Some structures can take an item and undo their latest addition, but can't remove an older item. A union-find is one, and so is a running maximum. This Stet package gives removal to any of them, by rearranging the order of its additions and rollbacks.
+
+| To remove | Use | Additions for each item |
+|-|-|-|
+| Any item, at times that are known in advance | `answer_timeline` | At most 2 log₂ q + 2, for q questions |
+| The oldest item, live | `Queue` | O(log n), for up to n items at once |
+| The item with the lowest priority, live | `PriorityQueue` | O(log n) on average |
+
+Add it to your project with `stet add PATH_TO_THIS_FOLDER local/rollback`.
+
+## Example
+Give your structure `add` and `roll_back`. Its answers mustn't depend on the order in which its items were added.
+
+```stet
+import local/rollback { Lifetime, PriorityQueue, Question, Queue, Undoable }
+
+// Keeps the highest bid after each addition.
+type Auction { highs: List<Int> = [] }
+
+fn Auction.highest(self) -> Int? { @highs.last() }
+
+Auction is Undoable {
+  fn add(edit self, bid: Int) { @highs.push(max(bid, @highest() else bid)) }
+  fn roll_back(edit self) { @highs.pop() }
+}
+
+test "bids come and go at known times" {
+  bids = [Lifetime { item: 90, from: 1, until: 5 }, Lifetime { item: 40, from: 2 }]
+  questions = [0, 3, 5].map(day => Question { at: day, about: () })
+  var auction = Auction {}
+  answers = rollback.answer_timeline(edit auction, bids, questions, (then, _) => then.highest())
+  expect answers == [none, 90, 40]
+}
+
+test "the oldest bid leaves" {
+  var bids = Queue.new(Auction {})
+  for bid in [90, 40, 70] { bids.push(bid) }
+  expect bids.pop() == 90
+  expect bids.structure().highest() == 70
+}
+
+test "bids leave as they expire" {
+  var bids = PriorityQueue<Auction>.new(Auction {})
+  bids.push(40, priority: 30)
+  bids.push(90, priority: 10)
+  bids.push(70, priority: 20)
+  today = 15
+  while bids.lowest_priority() is some(expiry) and expiry <= today { bids.pop() }
+  expect bids.structure().highest() == 70
+}
+```
+
+demo/ does all three with a union-find: `stet build demo/main.stet -o tmp/demo && tmp/demo`.
+
+## Timelines
+`answer_timeline(edit structure, lifetimes, questions, query)` calls `query(structure, question.about)` for each question, earliest first, and returns the answers in the order that you listed the questions. The query can read the structure, but not change it.
+- An item is alive at `from`, and up to but not at `until`. With no `until`, it never leaves.
+- Neither list has to be sorted. A time can be of any ordered type, such as an Int or a Moment.
+- Your structure is left as it was found. If the query fails, that failure ends the timeline and is passed on.
+- It fails with `BadTimeline`, before it adds anything, if a lifetime ends before it starts or a time is NaN.
+
+## Queues
+| Call | What it does |
+|-|-|
+| `new(structure)` | Starts an empty queue. Whatever the structure already holds stays in it |
+| `push(item)`, or `push(item, priority)` | Adds an item |
+| `pop()` | Removes the next item and returns it, or returns none if there isn't one |
+| `structure()` | Lends you the structure to query |
+| `size()`, `is_empty()` | Count the items |
+| `lowest_priority()` | Returns the priority that would leave a `PriorityQueue` next |
+| `into_structure()` | Removes every item, and gives the structure back |
+
+Equal priorities leave oldest first. A priority is an Int unless you name another ordered type, as in `PriorityQueue<Auction, Moment>`. To remove the highest number first, negate it. The cost of `pop` is amortized, so a single call may add every item again.
+
+## Speed
+With a million items and a structure that does next to nothing, a timeline of a million questions takes about 0.7 s, a queue 0.06 s and a priority queue 0.3 s. Each makes 8 to 18 additions an item, and needs linear memory. To measure it: `stet build bench/main.stet -o tmp/bench && tmp/bench`.
+
+## What's proved
+On a timeline:
+- The queries run in order of time. At each one, the structure holds every item that's alive then, once, and no other of the timeline's items.
+- No item is added more than twice for each binary digit in the number of questions.
+- Every addition is rolled back by the end, and nothing else is. Unlike the first two, this also covers a timeline whose query fails.
+
+In the queues:
+- The structure holds what it began with, and exactly the queue's items.
+- `Queue.pop` removes the oldest item. `PriorityQueue.pop` removes the one with the lowest priority, and the oldest if several tie. Each returns none only when its queue is empty, and neither `push` nor `pop` loses or repeats another item.
+
+The proofs are about the package's own record of the calls that it makes, and proved.stet shows that each recorded addition and rollback has the same effect on a plain list. They're checked for Int times and priorities, and for the structures in this project. They can't show that your `roll_back` undoes your `add`.
+
+These are only tested: that a timeline makes no call outside that record, that each question is matched with its own time and answer, which timelines are refused, `into_structure`, other types of time and priority, and how many additions the queues make.
+
+A NaN priority is checked for on every `push`, and panics. Some indexes and counters are also checked at run time, so it isn't proved that the package never panics.
