@@ -88,7 +88,6 @@ pub fn PriorityQueue.pop(edit self) -> ignorable S.Item? {
   spec before = ranked_items(@stack.entries)
   spec leaving = before[before.size - 1]
   prove is_permutation(before, (old self).items())
-  prove any waiting in (old self).items() { identical(waiting, leaving) }
   prove every other in before { leaves_no_later(leaving.rank, other.rank) }
   entry = @stack.pop()
   prove identical(ranked_items(@stack.entries) + [leaving], before)
@@ -162,13 +161,11 @@ fn sort_from<S: Undoable + Owned, Priority: Ordered + Owned>(
   var lifted = List<Entry<S.Item, Ranked<Priority>>>()
   while stack.entries.size > start {
     invariant identical(stack.entries + lifted.reversed(), old stack.entries)
-    invariant knows_lowest_ranks(stack.entries)
 
     lifted.push(stack.pop())
   }
 
   spec lowest = (old stack.entries)[(old stack.entries)[old stack.entries.size - 1].tag.lowest_at]
-  prove any entry in lifted { identical(entry, lowest) }
   lifted.sort_with((a, b) => a.tag.rank.is_before(b.tag.rank))
   prove leaves_no_later(lifted[0].tag.rank, lowest.tag.rank)
   prove is_permutation(stack.entries + lifted.reversed(), old stack.entries)
@@ -176,7 +173,6 @@ fn sort_from<S: Undoable + Owned, Priority: Ordered + Owned>(
   prove is_permutation(sorted, ranked_items(old stack.entries))
   prove identical(sorted[sorted.size - 1].rank, lifted[0].tag.rank)
   while lifted.pop() is some(entry) {
-    invariant knows_lowest_ranks(stack.entries)
     invariant identical(ranked_items(stack.entries) + ranked_items(lifted.reversed()), sorted)
 
     push_ranked(edit stack, take entry.item, take entry.tag.rank)

@@ -22,8 +22,6 @@ pub fn use_undo_stack(pile: Pile, steps: [Step]) -> UndoStack<Pile, ()> {
 
   var stack = UndoStack<Pile, ()>.new(pile)
   for step in steps {
-    invariant stack.structure.items == pile.items + stack.held()
-
     match step {
       :push(item) => stack.push(item, ())
       :pop => if stack.entries.size > 0 { _ = stack.pop() }

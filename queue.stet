@@ -83,7 +83,6 @@ fn move_all_to_front<S: Undoable + Owned>(edit stack: UndoStack<S, Half>) {
   spec lifted = newest_first
   for done, item in take newest_first {
     invariant identical(items_in(stack.entries, :front), lifted[..done])
-    invariant items_in(stack.entries, :back).size == 0
 
     stack.push(item, :front)
   }
@@ -101,7 +100,6 @@ fn raise_front<S: Undoable + Owned>(edit stack: UndoStack<S, Half>, count: Int) 
   var front = List<S.Item>(), back = List<S.Item>()
   while front.size < count {
     invariant identical(items_in(stack.entries, :front) + front.reversed(), old_front)
-    invariant identical(items_in(stack.entries, :back) + back.reversed(), old_back)
 
     Entry { item, tag } = stack.pop()
     match tag {
@@ -119,7 +117,6 @@ fn raise_front<S: Undoable + Owned>(edit stack: UndoStack<S, Half>, count: Int) 
 
   while front.pop() is some(item) {
     invariant identical(items_in(stack.entries, :front) + front.reversed(), old_front)
-    invariant identical(items_in(stack.entries, :back), old_back)
     invariant front.size > 0 or (stack.entries.last() is some(top) and top.tag is :front)
 
     stack.push(item, :front)

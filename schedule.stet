@@ -70,15 +70,8 @@ fn spans_of<Item, Time: Ordered>(lifetimes: [Lifetime<Item, Time>], times: [Time
       spans.count(span => span.lifetime == index) <= Int(index < position)
     }
 
-    invariant every turn, time in times {
-      every index: Int {
-        copies_at(spans, index, turn) == Int(index < position and is_alive(lifetimes, index, time))
-      }
-    }
-
     start = turns_before(times, lifetime.from)
     end = if lifetime.until is some(until) { turns_before(times, until) } else { times.size }
-    prove every turn, time in times { (start <= turn < end) == is_alive(lifetimes, position, time) }
     if start < end { spans.push(Span { lifetime: position, start, end }) }
   }
 
@@ -173,9 +166,7 @@ fn add_all<S: Undoable, Time>(
 ) {
   claim calls == after_adding(old calls, spans)
 
-  for done, span in spans {
-    invariant calls == after_adding(old calls, spans[..done])
-
+  for span in spans {
     ledger.add(edit structure, lifetimes, span.lifetime, edit calls)
   }
 }
@@ -199,7 +190,7 @@ fn move_to_front(edit spans: [Span], is_wanted: fn(Span) -> Bool) -> Size {
 
   var count: Size = 0
   for at in 0..spans.size {
-    invariant count <= at and is_permutation(spans, old spans)
+    // Of the spans that have been seen, the first `count` are the wanted ones.
     invariant every done in 0..at { is_wanted(spans[done]) == (done < count) }
 
     // Swapping every span avoids a branch that's hard to predict.

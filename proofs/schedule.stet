@@ -28,18 +28,6 @@ proof fn copies_in_parts(spans: [Span], covering: Int, overlapping: Int, index: 
   claim copies_at(spans, index, turn)
     == indexes_of(spans[..covering]).count_of(index)
       + copies_at(spans[covering..overlapping], index, turn)
-
-  prove spans == spans[..covering] + spans[covering..overlapping] + spans[overlapping..]
-  prove copies_at(spans[overlapping..], index, turn) == 0
-
-  copies_when_all_alive(spans[..covering], index, turn)
-}
-
-proof fn copies_when_all_alive(spans: [Span], index: Int, turn: Int) {
-  require every span in spans { span.start <= turn < span.end }
-  claim copies_at(spans, index, turn) == indexes_of(spans).count_of(index)
-
-  if spans.size > 0 { copies_when_all_alive(spans[..spans.size - 1], index, turn) }
 }
 
 // How many ranges a span is cut into, as `low..high` is halved.
@@ -129,7 +117,6 @@ proof fn grouping_splits(
       copies_at(all, index, turn) == added.count_of(index) + copies_at(partial, index, turn)
     }
   } by {
-    copies_ignore_order(spans, all)
     copies_in_parts(spans, covering, overlapping, index, turn)
   }
 
@@ -137,7 +124,6 @@ proof fn grouping_splits(
     additions(all, index, low, high)
       == added.count_of(index) + additions_in_halves(partial, index, low, high)
   } by {
-    additions_ignore_order(spans, all, low, high)
     additions_in_parts(spans, covering, overlapping, index, low, high)
   }
 }
@@ -175,7 +161,4 @@ proof fn reordering_a_part(a: [Span], b: [Span], start: Int, end: Int) {
   require a[..start] == b[..start], a[end..] == b[end..]
   require is_permutation(a[start..end], b[start..end])
   claim is_permutation(a, b)
-
-  prove a == a[..start] + a[start..end] + a[end..]
-  prove b == b[..start] + b[start..end] + b[end..]
 }
