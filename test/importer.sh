@@ -1,0 +1,100 @@
+#!/bin/sh
+# Uses the package as another project would: adds it, and then proves, tests, builds and runs.
+#
+# An importer proves each `proved require` on a `pub` function again, for its own types. So the
+# package can pass its own proofs and still break a program whose times or priorities are floats.
+set -eu
+
+package=$PWD
+project=$(mktemp -d)
+trap 'rm -rf "$project"' EXIT
+cd "$project"
+
+grep '^stet ' "$package/package.stet" > package.stet
+stet add "$package" local/rollback
+
+# The README's example, just as it's printed.
+sed -n '/^```stet$/,/^```$/p' "$package/README.md" | grep -v '^```' > readme.stet
+grep -q '^test "' readme.stet
+
+cat > main.stet <<'STET'
+import local/rollback { BadTimeline, Lifetime, PriorityQueue, Question, Queue, Undoable }
+
+type Guests { names: List<Text> = [] }
+
+Guests is Undoable {
+  fn add(edit self, name: Text) { @names.push(copy name) }
+  fn roll_back(edit self) { @names.pop() }
+}
+
+fn Guests.list(self) -> Text { "[{@names.sorted().join(" ")}]" }
+
+data Closed {}
+
+fn guests_at<Time: Ordered + Copy>(from: Time, until: Time, times: [Time]) -> Text {
+  stays = [
+    Lifetime<Text, Time> { item: "ann", from, until },
+    Lifetime<Text, Time> { item: "bo", from },
+  ]
+
+  questions = times.map(at => Question<(), Time> { at, about: () })
+  var guests = Guests {}
+  answers = rollback.answer_timeline(edit guests, stays, questions, (then, _) => {
+    if then.names.is_empty() { fail Closed {} }
+    then.list()
+  }) catch failure {
+    return match failure {
+      BadTimeline(why) => "{why}"
+      Closed(_) => "closed"
+    }
+  }
+
+  answers.join(" ")
+}
+
+fn first_to_leave<Priority: Ordered + Owned>(take high: Priority, take low: Priority) -> Text {
+  var guests = PriorityQueue<Guests, Priority>.new(Guests { names: ["host"] })
+  guests.push("ann", high)
+  guests.push("bo", low)
+  if guests.lowest_priority() is none or guests.is_empty() { return "nobody" }
+  "{guests.pop() else "nobody"} {guests.structure().list()} {guests.into_structure().list()}"
+}
+
+fn oldest_of(first: Text, second: Text) -> Text? {
+  var guests = Queue.new(Guests {})
+  guests.push(first)
+  guests.push(second)
+  guests.pop()
+}
+
+fn main() {
+  now = Clock.now()
+  Console.print(guests_at(1, 3, [3, 1]))
+  Console.print(guests_at(0.5, 1.5, [1.5, 0.5]))
+  Console.print(guests_at(now, now + 1h, [now + 1h, now]))
+  Console.print(guests_at(0.5, 1.5, [0.0]))
+  Console.print(guests_at(0.5, 1.5, [0.0 / 0.0]))
+  Console.print(first_to_leave(2, 1))
+  Console.print(first_to_leave(0.5, -0.5))
+  Console.print(first_to_leave(now + 1h, now))
+  Console.print(first_to_leave<(F64, Text)>((0.5, "pear"), (0.5, "fig")))
+  Console.print(oldest_of("ann", "bo") else "nobody")
+}
+STET
+
+stet prove
+stet test
+stet build main.stet -o guests
+./guests > printed
+diff - printed <<'PRINTED'
+[bo] [ann bo]
+[bo] [ann bo]
+[bo] [ann bo]
+closed
+question 0 has a time that isn't a number
+bo [ann host] [host]
+bo [ann host] [host]
+bo [ann host] [host]
+bo [ann host] [host]
+ann
+PRINTED
