@@ -2,6 +2,8 @@ part of rollback
 
 // An item's place in line. The lowest rank leaves first, and no two items have the same arrival.
 type Rank<Priority: Ordered + Owned> { priority: Priority, arrival: Int }
+  // It isn't NaN.
+  claim @priority == @priority
 
 fn Rank.is_before(self, other: Rank<Priority>) -> Bool {
   @priority < other.priority or (@priority == other.priority and @arrival < other.arrival)

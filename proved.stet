@@ -3,7 +3,7 @@
 // its items, in the order that they were added.
 
 import ./ledger { Ledger }
-import ./rollback { Lifetime, Question, Undoable }
+import ./rollback { Lifetime, PriorityQueue, Question, Undoable }
 import ./undo_stack { UndoStack }
 
 pub data Pile { items: List<Int> }
@@ -66,4 +66,15 @@ pub fn use_timeline(
     if should_fail { fail Refused {} }
     Int(current.items.size)
   })
+}
+
+// This has a priority queue's claims proved for floats, whose `==` and `<` go wrong on a NaN.
+pub fn first_to_leave(pile: Pile, first: F64, second: F64) -> Int? {
+  claim result == if second < first { 2 } else { 1 }
+
+  var queue = PriorityQueue<Pile, F64>.new(pile)
+  queue.push(1, first)
+  queue.push(2, second)
+  _ = queue.lowest_priority()
+  queue.pop()
 }
