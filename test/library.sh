@@ -1,0 +1,42 @@
+#!/bin/sh
+# Uses the package from a library that's generic in the structure, and has a claim of its own. To
+# prove that claim, it has to meet the package's `proved require`s and its types' claims, knowing
+# nothing about the structure.
+set -eu
+
+package=$PWD
+project=$(mktemp -d)
+trap 'rm -rf "$project"' EXIT
+cd "$project"
+
+grep '^stet ' "$package/package.stet" > package.stet
+stet add "$package" local/rollback
+
+cat > windows.stet <<'STET'
+pub module
+
+import local/rollback { BadTimeline, Lifetime, PriorityQueue, Question, Queue, Undoable }
+
+pub fn slide<S: Undoable + Owned>(edit window: Queue<S>, take item: S.Item) {
+  claim window.size() == (old window).size()
+
+  window.push(item)
+  _ = window.pop()
+}
+
+pub fn renew<S: Undoable + Owned>(edit leases: PriorityQueue<S>, expiry: Int) {
+  if leases.pop() is some(item) { leases.push(item, expiry) }
+}
+
+pub fn measure_at<S: Undoable>(
+  edit structure: S,
+  lifetimes: [Lifetime<S.Item>],
+  at: Int,
+  measure: fn(S) -> Int,
+) -> List<Int> fails BadTimeline {
+  questions = [Question { at, about: () }]
+  rollback.answer_timeline(edit structure, lifetimes, questions, (then, _) => measure(then))
+}
+STET
+
+stet prove
