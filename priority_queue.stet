@@ -45,7 +45,11 @@ pub fn PriorityQueue.size(self) -> Size {
   @stack.entries.size
 }
 
-pub fn PriorityQueue.is_empty(self) -> Bool { @size() == 0 }
+pub fn PriorityQueue.is_empty(self) -> Bool {
+  claim result == (@items().size == 0)
+
+  @size() == 0
+}
 
 // Returns the priority of the item that would leave next, in constant time.
 pub fn PriorityQueue.lowest_priority(self) -> read Priority? {

@@ -31,6 +31,13 @@ pub fn use_undo_stack(pile: Pile, steps: [Step]) -> UndoStack<Pile, ()> {
   stack
 }
 
+// After any steps, `into_structure` gives back just what the stack was given.
+pub fn give_back(pile: Pile, steps: [Step]) -> Pile {
+  claim result.items == pile.items
+
+  use_undo_stack(pile, steps).into_structure()
+}
+
 // A ledger is true to its structure: an addition or a rollback changes both in the same way.
 internal fn use_ledger(
   edit pile: Pile,

@@ -28,7 +28,11 @@ pub fn Queue.size(self) -> Size {
   @stack.entries.size
 }
 
-pub fn Queue.is_empty(self) -> Bool { @size() == 0 }
+pub fn Queue.is_empty(self) -> Bool {
+  claim result == (@items().size == 0)
+
+  @size() == 0
+}
 
 // Adds an item, with one addition to the structure.
 pub fn Queue.push(edit self, take item: S.Item) {
