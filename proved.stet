@@ -75,6 +75,21 @@ pub fn use_timeline(
   })
 }
 
+// A timeline of floats is answered unless it has a NaN, or a lifetime that ends before it starts.
+pub fn use_float_timeline(
+  edit pile: Pile,
+  lifetimes: [Lifetime<Int, F64>],
+  questions: [Question<(), F64>],
+) {
+  spec has_bad_lifetime = lifetimes.any(life => {
+    life.from.is_nan() or (life.until is some(until) and (until.is_nan() or until < life.from))
+  })
+
+  claim fails == (has_bad_lifetime or questions.any(question => question.at.is_nan()))
+
+  _ = rollback.answer_timeline(edit pile, lifetimes, questions, (_, _) => ())
+}
+
 // This has a priority queue's claims proved for floats, whose `==` and `<` go wrong on a NaN.
 pub fn first_to_leave(pile: Pile, first: F64, second: F64) -> Int? {
   claim result == if second < first { 2 } else { 1 }

@@ -23,7 +23,7 @@ internal fn run<S: Undoable, Time: Ordered, E>(
   edit calls: ProofOnly<Ledger>,
   ask: fn(S, Size) fails E,
 ) fails E {
-  proved require times.is_sorted()
+  proved require are_in_order(lifetimes, times)
   proved require calls == Ledger {}
 
   // Every addition is rolled back, even if `ask` fails.
@@ -56,7 +56,7 @@ internal fn run<S: Undoable, Time: Ordered, E>(
 
 // Finds the turns at which each item is alive, given the turns' times, which are in order.
 fn spans_of<Item, Time: Ordered>(lifetimes: [Lifetime<Item, Time>], times: [Time]) -> List<Span> {
-  proved require times.is_sorted()
+  proved require are_in_order(lifetimes, times)
   claim every index: Int { result.count(span => span.lifetime == index) <= 1 }
   claim every turn, time in times {
     every index: Int {
@@ -211,4 +211,16 @@ spec fn is_alive<Item, Time: Ordered>(
   if not 0 <= index < lifetimes.size { return false }
   has_left = lifetimes[index].until is some(until) and until <= time
   lifetimes[index].from <= time and not has_left
+}
+
+// The times are sorted, and there's no NaN among them or in the lifetimes.
+spec fn are_in_order<Item, Time: Ordered>(
+  lifetimes: [Lifetime<Item, Time>],
+  times: [Time],
+) -> Bool {
+  times.is_sorted()
+    and times.all(time => time == time)
+    and lifetimes.all(
+      lifetime => lifetime.from == lifetime.from and lifetime.until == lifetime.until
+    )
 }

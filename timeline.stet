@@ -34,6 +34,12 @@ pub fn answer_timeline<S: Undoable, Time: Ordered + Copy, About, Answer: Owned, 
   questions: [Question<About, Time>],
   query: fn(S, About) -> Answer fails E,
 ) -> List<Answer> fails BadTimeline | E {
+  // Only a bad timeline is refused, and it always is, before the structure is touched.
+  claim (fails BadTimeline(_)) == not makes_sense(lifetimes, questions)
+  claim if fails BadTimeline(why) {
+    is_true_of(why, lifetimes, questions) and identical(structure, old structure)
+  }
+
   check_times(lifetimes, questions)
 
   order = questions.sorted_indexes((a, b) => a.at < b.at)
@@ -69,5 +75,28 @@ fn check_times<Item, About, Time: Ordered>(
 
   for index, question in questions {
     if question.at != question.at { fail :question_has_nan(index) }
+  }
+}
+
+// No comparison with a NaN is true, so this rules those out too.
+pub spec fn makes_sense<Item, About, Time: Ordered>(
+  lifetimes: [Lifetime<Item, Time>],
+  questions: [Question<About, Time>],
+) -> Bool {
+  lifetimes.all(lifetime => lifetime.from <= (lifetime.until else lifetime.from))
+    and questions.all(question => question.at <= question.at)
+}
+
+spec fn is_true_of<Item, About, Time: Ordered>(
+  why: BadTimeline,
+  lifetimes: [Lifetime<Item, Time>],
+  questions: [Question<About, Time>],
+) -> Bool {
+  match why {
+    :lifetime_ends_before_start(index) =>
+      lifetimes.get(index) is some(bad) and bad.until is some(until) and until < bad.from
+    :lifetime_has_nan(index) =>
+      lifetimes.get(index) is some(bad) and (bad.from, bad.until) != (bad.from, bad.until)
+    :question_has_nan(index) => questions.get(index) is some(bad) and bad.at != bad.at
   }
 }

@@ -1,8 +1,9 @@
 #!/bin/sh
 # Uses the package as another project would: adds it, and then proves, tests, builds and runs.
 #
-# An importer proves each `proved require` on a `pub` function again, for its own types. So the
-# package can pass its own proofs and still break a program whose times or priorities are floats.
+# An importer may have to prove the package's claims again, for its own types: if it has a claim of
+# its own, or if a `pub` function here has a `proved require`. So the package can pass its own
+# proofs and still break a program whose times or priorities are floats.
 set -eu
 
 package=$PWD
@@ -60,7 +61,10 @@ fn first_to_leave<Priority: Ordered + Owned>(take high: Priority, take low: Prio
   "{guests.pop() else "nobody"} {guests.structure().list()} {guests.into_structure().list()}"
 }
 
+// This claim rests on the package's.
 fn oldest_of(first: Text, second: Text) -> Text? {
+  claim result == first
+
   var guests = Queue.new(Guests {})
   guests.push(first)
   guests.push(second)
