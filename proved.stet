@@ -2,15 +2,27 @@
 // proved for the types that it's given, so this gives it a structure that hides nothing: a list of
 // its items, in the order that they were added.
 
-import ./ledger { Ledger }
 import ./rollback { Lifetime, PriorityQueue, Question, Undoable }
 import ./undo_stack { UndoStack }
+import ./witness { Additions, NoWitness, Witness }
 
-pub data Pile { items: List<Int> }
+pub data Pile { items: List<Int>, ever_added: List<Int> }
 
 pub Pile is Undoable {
-  fn add(edit self, item: Int) { @items.push(item) }
+  fn add(edit self, item: Int) {
+    @items.push(item)
+    @ever_added.push(item)
+  }
+
   fn roll_back(edit self) { @items.pop() }
+}
+
+data PileWitness {}
+
+PileWitness is Witness<Pile> {
+  spec fn look_into(pile: Pile) -> Additions<Int>? {
+    Additions { standing: pile.items, ever: pile.ever_added }
+  }
 }
 
 pub type Step = push(Int) | pop
@@ -38,41 +50,42 @@ pub fn give_back(pile: Pile, steps: [Step]) -> Pile {
   use_undo_stack(pile, steps).into_structure()
 }
 
-// A ledger is true to its structure: an addition or a rollback changes both in the same way.
-internal fn use_ledger(
-  edit pile: Pile,
-  base: [Int],
-  lifetimes: [Lifetime<Int>],
-  to_add: Size?,
-  edit calls: ProofOnly<Ledger>,
-) {
-  proved require to_add is not none or calls.held.size > 0
-  proved require pile.items == base + items_at(calls.held, lifetimes)
-  claim pile.items == base + items_at(calls.held, lifetimes)
-
-  if to_add is some(index) {
-    ledger.add(edit pile, lifetimes, index, edit calls)
-  } else {
-    ledger.roll_back(edit pile, edit calls)
-  }
-}
-
-spec fn items_at(indexes: [Int], lifetimes: [Lifetime<Int>]) -> [Int] {
-  indexes.map(index => lifetimes.get(index)?.item else 0)
-}
-
 pub data Refused {}
 
-// This has a timeline's claims proved for a query that may fail.
-pub fn use_timeline(
+// A timeline leaves its structure as it was found, however it ends.
+pub fn use_timeline(edit pile: Pile, lifetimes: [Lifetime<Int>], questions: [Question<Bool>]) {
+  claim pile.items == old pile.items
+
+  if not lifetimes.all(life => life.from <= (life.until else life.from)) { return }
+  _ = rollback.answer_in_turn(edit pile, lifetimes, questions, size_unless_refused, PileWitness {})
+}
+
+// `answer_timeline` adds nothing to `answer_in_turn`, so the claims above are true of it too.
+pub fn use_public_timeline(
   edit pile: Pile,
   lifetimes: [Lifetime<Int>],
   questions: [Question<Bool>],
 ) -> List<Int> {
-  rollback.answer_timeline(edit pile, lifetimes, questions, (current, should_fail) => {
-    if should_fail { fail Refused {} }
-    Int(current.items.size)
-  })
+  claim rollback.answer_in_turn.calls.size <= 1
+  claim before rollback.answer_in_turn<Int, Pile, NoWitness, Int, Bool, Int>(given, lives, asked) {
+    given == old pile and lives == lifetimes and asked == questions
+  }
+
+  claim if succeeds { rollback.answer_in_turn called }
+  claim every rollback.answer_in_turn<Int, Pile, NoWitness, Int, Bool, Int>(left) returned answers {
+    left == pile and succeeds and answers == result
+  }
+
+  claim every rollback.answer_in_turn<Int, Pile, NoWitness, Int, Bool, Int>(left) failed {
+    left == pile
+  }
+
+  rollback.answer_timeline(edit pile, lifetimes, questions, size_unless_refused)
+}
+
+fn size_unless_refused(pile: Pile, should_fail: Bool) -> Int {
+  if should_fail { fail Refused {} }
+  pile.items.size
 }
 
 // A timeline of floats is answered unless it has a NaN, or a lifetime that ends before it starts.

@@ -8,6 +8,7 @@ part timeline, queue, priority_queue
 import ./ledger { Ledger }
 import ./schedule
 import ./undo_stack { Entry, UndoStack }
+import ./witness { NoWitness, Witness }
 
 // A structure that can take an item and roll it back. Items are added again in other orders, so its
 // answers must depend only on which items it holds.

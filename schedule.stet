@@ -10,21 +10,25 @@ part proofs/schedule
 
 import ./ledger { Ledger }
 import ./rollback { Lifetime, Undoable }
+import ./witness { Witness }
 
 // Says that the lifetime at this position in the caller's list is alive for the turns `start..end`.
 data Span { lifetime: Size, start: Size, end: Size }
 
 // Calls `ask` with each turn, while the structure holds the items that are alive at that turn's
 // time. It's `internal` for the reason that ledger.stet gives.
-internal fn run<S: Undoable, Time: Ordered, E>(
+internal fn run<S: Undoable, W: Witness<S>, Time: Ordered, E>(
   edit structure: S,
   lifetimes: [Lifetime<S.Item, Time>],
   times: [Time],
-  edit calls: ProofOnly<Ledger>,
+  edit calls: ProofOnly<Ledger<S, W>>,
   ask: fn(S, Size) fails E,
 ) fails E {
   proved require are_in_order(lifetimes, times)
-  proved require calls == Ledger {}
+  proved require identical(calls, Ledger<S, W>.opened_on(structure))
+
+  // The structure gets the calls that are in the ledger, and no others.
+  claim calls.is_true_to(structure, lifetimes) and identical(calls.found, old calls.found)
 
   // Every addition is rolled back, even if `ask` fails.
   claim calls.held.size == 0
@@ -87,17 +91,19 @@ fn turns_before<Time: Ordered>(times: [Time], limit: Time) -> Size {
 
 // Calls `ask` for each turn in `low..high`, having added the items of the spans that have that
 // turn. It leaves the structure as it found it, and only reorders the spans.
-fn visit<S: Undoable, Time, E>(
+fn visit<S: Undoable, W: Witness<S>, Time, E>(
   edit structure: S,
   lifetimes: [Lifetime<S.Item, Time>],
   edit spans: [Span],
   low: Size,
   high: Size,
-  edit calls: ProofOnly<Ledger>,
+  edit calls: ProofOnly<Ledger<S, W>>,
   ask: fn(S, Size) fails E,
 ) fails E {
   require low < high
   proved require calls.held_when_asked.size == low
+  proved require calls.is_true_to(structure, lifetimes)
+  claim calls.is_true_to(structure, lifetimes) and identical(calls.found, old calls.found)
   claim calls.held == old calls.held
   claim if succeeds { is_permutation(spans, old spans) }
   claim if succeeds { calls.held_when_asked.size == high }
@@ -136,11 +142,11 @@ fn visit<S: Undoable, Time, E>(
       visit(edit structure, lifetimes, edit partial, middle, high, edit calls, ask)
     }
   } catch failure {
-    roll_back_latest(edit structure, covering, edit calls)
+    roll_back_latest(edit structure, lifetimes, covering, edit calls)
     fail failure
   }
 
-  roll_back_latest(edit structure, covering, edit calls)
+  roll_back_latest(edit structure, lifetimes, covering, edit calls)
   proof reordering_a_part(spans, grouped, covering, overlapping)
 }
 
@@ -150,6 +156,7 @@ fn group_spans(edit spans: [Span], low: Size, high: Size) -> (Size, Size) {
   proved require low < high
   claim result.0 <= result.1 <= spans.size and is_permutation(spans, old spans)
   claim is_split(old spans, spans[..result.0], spans[result.0..result.1], low, high)
+  claim if high - low == 1 { result.0 == result.1 }
 
   overlapping = move_to_front(edit spans, span => span.start < high and low < span.end)
   covering =
@@ -158,26 +165,35 @@ fn group_spans(edit spans: [Span], low: Size, high: Size) -> (Size, Size) {
   (covering, overlapping)
 }
 
-fn add_all<S: Undoable, Time>(
+fn add_all<S: Undoable, W: Witness<S>, Time>(
   edit structure: S,
   lifetimes: [Lifetime<S.Item, Time>],
   spans: [Span],
-  edit calls: ProofOnly<Ledger>,
+  edit calls: ProofOnly<Ledger<S, W>>,
 ) {
-  claim calls == after_adding(old calls, spans)
+  proved require calls.is_true_to(structure, lifetimes)
+  claim calls.is_true_to(structure, lifetimes)
+  claim identical(calls, after_adding(old calls, spans))
 
   for span in spans {
     ledger.add(edit structure, lifetimes, span.lifetime, edit calls)
   }
 }
 
-fn roll_back_latest<S: Undoable>(edit structure: S, count: Size, edit calls: ProofOnly<Ledger>) {
+fn roll_back_latest<S: Undoable, W: Witness<S>, Time>(
+  edit structure: S,
+  lifetimes: [Lifetime<S.Item, Time>],
+  count: Size,
+  edit calls: ProofOnly<Ledger<S, W>>,
+) {
   proved require count <= calls.held.size
+  proved require calls.is_true_to(structure, lifetimes)
   spec held = old calls.held
-  claim calls == Ledger { ..old calls, held: held[..held.size - count] }
+  claim calls.is_true_to(structure, lifetimes)
+  claim identical(calls, Ledger { ..old calls, held: held[..held.size - count] })
 
   for done in 0..count {
-    invariant calls == Ledger { ..old calls, held: held[..held.size - done] }
+    invariant identical(calls, Ledger { ..old calls, held: held[..held.size - done] })
 
     ledger.roll_back(edit structure, edit calls)
   }

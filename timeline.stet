@@ -41,10 +41,28 @@ pub fn answer_timeline<S: Undoable, Time: Ordered + Copy, About, Answer: Owned, 
   }
 
   check_times(lifetimes, questions)
+  answer_in_turn(edit structure, lifetimes, questions, query, NoWitness {})
+}
+
+// Does all the work of `answer_timeline`. The witness changes nothing that runs, and only decides
+// what the claims can see of the structure.
+internal fn answer_in_turn<Item: Owned, S: Undoable of Item, W: Witness<S>, Time: Ordered + Copy, About, Answer: Owned, E>(
+  edit structure: S,
+  lifetimes: [Lifetime<Item, Time>],
+  questions: [Question<About, Time>],
+  query: fn(S, About) -> Answer fails E,
+  _: W,
+) -> List<Answer> fails E {
+  proved require makes_sense(lifetimes, questions)
+
+  // What stood in the structure still does, and nothing else, even if `query` fails.
+  claim if W.look_into(old structure) is some(found) {
+    W.look_into(structure) is some(left) and identical(left.standing, found.standing)
+  }
 
   order = questions.sorted_indexes((a, b) => a.at < b.at)
   times = order.map(index => questions[index].at)
-  var calls: ProofOnly<Ledger> = proof_only(Ledger {})
+  var calls: ProofOnly<Ledger<S, W>> = proof_only(Ledger<S, W>.opened_on(structure))
   var answers = List<Answer?>.filled_by(questions.size, _ => none)
   schedule.run(edit structure, lifetimes, times, edit calls, (current, turn) => {
     index = order[turn]

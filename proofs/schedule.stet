@@ -2,7 +2,10 @@
 
 part of schedule
 
-spec fn after_adding(calls: Ledger, spans: [Span]) -> Ledger {
+spec fn after_adding<S: Undoable, W: Witness<S>>(
+  calls: Ledger<S, W>,
+  spans: [Span],
+) -> Ledger<S, W> {
   indexes = indexes_of(spans)
   Ledger { ..calls, held: calls.held + indexes, added: calls.added + indexes }
 }
