@@ -3,12 +3,12 @@
 
 pub module
 
-part timeline, queue, priority_queue
+part timeline, queue, priority_queue, proofs/timeline
 
 import ./ledger { Ledger }
 import ./schedule
 import ./undo_stack { Entry, UndoStack }
-import ./witness { NoWitness, Witness }
+import ./witness { Additions, NoWitness, Witness }
 
 // A structure that can take an item and roll it back. Items are added again in other orders, so its
 // answers must depend only on which items it holds.

@@ -60,6 +60,17 @@ internal fn answer_in_turn<Item: Owned, S: Undoable of Item, W: Witness<S>, Time
     W.look_into(structure) is some(left) and identical(left.standing, found.standing)
   }
 
+  // For each of its lifetimes, an item is added at most twice for each binary digit in the number
+  // of questions.
+  claim if succeeds {
+    was_added_at_most(
+      2 * questions.size.bit_width(),
+      lifetimes,
+      W.look_into(old structure),
+      W.look_into(structure),
+    )
+  }
+
   order = questions.sorted_indexes((a, b) => a.at < b.at)
   times = order.map(index => questions[index].at)
   var calls: ProofOnly<Ledger<S, W>> = proof_only(Ledger<S, W>.opened_on(structure))
@@ -69,6 +80,7 @@ internal fn answer_in_turn<Item: Owned, S: Undoable of Item, W: Witness<S>, Time
     answers[index] = some(query(current, questions[index].about))
   })
 
+  proof few_additions_of_items(calls, structure, lifetimes, 2 * questions.size.bit_width())
   List.filled_by(
     answers.size,
     index => answers[index].take() else panic("every question has a turn"),
@@ -116,5 +128,19 @@ spec fn is_true_of<Item, About, Time: Ordered>(
     :lifetime_has_nan(index) =>
       lifetimes.get(index) is some(bad) and (bad.from, bad.until) != (bad.from, bad.until)
     :question_has_nan(index) => questions.get(index) is some(bad) and bad.at != bad.at
+  }
+}
+
+spec fn was_added_at_most<Item: Owned, Time>(
+  most: Int,
+  lifetimes: [Lifetime<Item, Time>],
+  before: Additions<Item>?,
+  after: Additions<Item>?,
+) -> Bool {
+  earlier = before?.ever else return true
+  all = after?.ever else return false
+  every item: Item {
+    all.count_of(item) - earlier.count_of(item)
+      <= most * lifetimes.count(lifetime => lifetime.item == item)
   }
 }
