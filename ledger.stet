@@ -5,6 +5,7 @@
 // package has to prove it again for its own types.
 
 import ./rollback { Lifetime, Undoable }
+import ./sheet { Sheet }
 import ./witness { Additions, Witness }
 
 // Each number is a position in the caller's list of lifetimes.
@@ -70,15 +71,31 @@ internal fn roll_back<S: Undoable, W: Witness<S>>(
   calls = proof_only(Ledger { ..calls, held: calls.held[..calls.held.size - 1] })
 }
 
-internal fn ask<S: Undoable, W: Witness<S>, E>(
+// Whether each query was given a structure that held what the ledger says.
+internal spec fn Ledger.is_true_to_each<S: Undoable, W: Witness<S>, Time>(
+  self,
+  structures: [S],
+  lifetimes: [Lifetime<S.Item, Time>],
+) -> Bool {
+  if structures.size != @held_when_asked.size { return false }
+  found = @found else return true
+  every turn, held in @held_when_asked {
+    W.look_into(structures[turn]) is some(then)
+      and is_followed_by(then.standing, found.standing, held, lifetimes)
+  }
+}
+
+internal fn ask<S: Undoable, W: Witness<S>, About, Answer: Owned, E>(
   structure: S,
+  abouts: [read About],
   turn: Size,
+  edit sheet: Sheet<S, Answer>,
   edit calls: ProofOnly<Ledger<S, W>>,
-  query: fn(S, Size) fails E,
+  query: fn(S, About) -> Answer fails E,
 ) fails E {
   // The turns are taken in order, and none is skipped or repeated.
-  proved require turn == calls.held_when_asked.size
+  proved require turn == calls.held_when_asked.size == sheet.answers.size
 
   calls = proof_only(Ledger { ..calls, held_when_asked: calls.held_when_asked + [calls.held] })
-  query(structure, turn)
+  sheet.answer_next(structure, abouts, query)
 }

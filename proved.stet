@@ -52,6 +52,31 @@ pub fn give_back(pile: Pile, steps: [Step]) -> Pile {
 
 pub data Refused {}
 
+// Each question asks how many copies of one item the pile holds. Its answer counts those that the
+// pile began with, and the lifetimes of that item that take in the question's own time.
+pub fn count_copies(
+  edit pile: Pile,
+  lifetimes: [Lifetime<Int>],
+  questions: [Question<Int>],
+) -> List<Int> {
+  require lifetimes.all(life => life.from <= (life.until else life.from))
+  claim result.size == questions.size
+  claim every index, question in questions {
+    result[index]
+      == (old pile.items).count_of(question.about) + lifetimes.count(life => {
+        life.item == question.about and life.from <= question.at < (life.until else question.at + 1)
+      })
+  }
+
+  rollback.answer_in_turn(
+    edit pile,
+    lifetimes,
+    questions,
+    (then, item) => then.items.count(held => held == item),
+    PileWitness {},
+  )
+}
+
 // A timeline leaves its structure as it was found, however it ends.
 pub fn use_timeline(edit pile: Pile, lifetimes: [Lifetime<Int>], questions: [Question<Bool>]) {
   claim pile.items == old pile.items

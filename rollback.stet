@@ -7,6 +7,7 @@ part timeline, queue, priority_queue, proofs/timeline
 
 import ./ledger { Ledger }
 import ./schedule
+import ./sheet { Sheet, is_answer }
 import ./undo_stack { Entry, UndoStack }
 import ./witness { Additions, NoWitness, Witness }
 

@@ -10,22 +10,26 @@ part proofs/schedule
 
 import ./ledger { Ledger }
 import ./rollback { Lifetime, Undoable }
+import ./sheet { Sheet }
 import ./witness { Witness }
 
 // Says that the lifetime at this position in the caller's list is alive for the turns `start..end`.
 data Span { lifetime: Size, start: Size, end: Size }
 
-// Calls `ask` with each turn, while the structure holds the items that are alive at that turn's
-// time. It's `internal` for the reason that ledger.stet gives.
-internal fn run<S: Undoable, W: Witness<S>, Time: Ordered, E>(
+// Fills in the sheet by calling `ask` at each turn, while the structure holds the items that are
+// alive at that turn's time. It's `internal` for the reason that ledger.stet gives.
+internal fn run<S: Undoable, W: Witness<S>, Time: Ordered, About, Answer: Owned, E>(
   edit structure: S,
   lifetimes: [Lifetime<S.Item, Time>],
   times: [Time],
+  abouts: [read About],
+  edit sheet: Sheet<S, Answer>,
   edit calls: ProofOnly<Ledger<S, W>>,
-  ask: fn(S, Size) fails E,
+  ask: fn(S, About) -> Answer fails E,
 ) fails E {
   proved require are_in_order(lifetimes, times)
   proved require identical(calls, Ledger<S, W>.opened_on(structure))
+  proved require sheet.answers.size == 0 == sheet.structures.size
 
   // The structure gets the calls that are in the ledger, and no others.
   claim calls.is_true_to(structure, lifetimes) and identical(calls.found, old calls.found)
@@ -43,6 +47,11 @@ internal fn run<S: Undoable, W: Witness<S>, Time: Ordered, E>(
     }
   }
 
+  // Each turn's answer is the one that `ask` gave then.
+  claim if succeeds { sheet.answers.size == times.size }
+  claim if succeeds { sheet.is_right(abouts, ask) }
+  claim if succeeds { calls.is_true_to_each(sheet.structures, lifetimes) }
+
   // No item is added more than twice for each binary digit in the number of turns.
   claim if succeeds {
     every index: Int { calls.added.count_of(index) <= 2 * times.size.bit_width() }
@@ -55,7 +64,7 @@ internal fn run<S: Undoable, W: Witness<S>, Time: Ordered, E>(
     few_additions(spans, index, times.size, levels)
   }
 
-  visit(edit structure, lifetimes, edit spans, 0, times.size, edit calls, ask)
+  visit(edit structure, lifetimes, abouts, edit spans, 0, times.size, edit sheet, edit calls, ask)
 }
 
 // Finds the turns at which each item is alive, given the turns' times, which are in order.
@@ -91,55 +100,50 @@ fn turns_before<Time: Ordered>(times: [Time], limit: Time) -> Size {
 
 // Calls `ask` for each turn in `low..high`, having added the items of the spans that have that
 // turn. It leaves the structure as it found it, and only reorders the spans.
-fn visit<S: Undoable, W: Witness<S>, Time, E>(
+fn visit<S: Undoable, W: Witness<S>, Time, About, Answer: Owned, E>(
   edit structure: S,
   lifetimes: [Lifetime<S.Item, Time>],
+  abouts: [read About],
   edit spans: [Span],
   low: Size,
   high: Size,
+  edit sheet: Sheet<S, Answer>,
   edit calls: ProofOnly<Ledger<S, W>>,
-  ask: fn(S, Size) fails E,
+  ask: fn(S, About) -> Answer fails E,
 ) fails E {
   require low < high
-  proved require calls.held_when_asked.size == low
+  proved require calls.held_when_asked.size == low == sheet.answers.size
   proved require calls.is_true_to(structure, lifetimes)
+  proved require calls.is_true_to_each(sheet.structures, lifetimes)
+  spec all = old spans
+  spec start = history_of(old calls)
   claim calls.is_true_to(structure, lifetimes) and identical(calls.found, old calls.found)
   claim calls.held == old calls.held
-  claim if succeeds { is_permutation(spans, old spans) }
-  claim if succeeds { calls.held_when_asked.size == high }
-  claim if succeeds { calls.held_when_asked[..low] == old calls.held_when_asked }
-  claim if succeeds {
-    every turn in low..high {
-      every index: Int {
-        calls.held_when_asked[turn].count_of(index)
-          == (old calls.held).count_of(index) + copies_at(old spans, index, turn)
-      }
-    }
-  }
-
-  claim if succeeds {
-    every index: Int {
-      calls.added.count_of(index)
-        == (old calls.added).count_of(index) + additions(old spans, index, low, high)
-    }
-  }
-
+  claim if succeeds { is_permutation(spans, all) }
+  claim if succeeds { calls.held_when_asked.size == high == sheet.answers.size }
+  claim if succeeds { carries_out(all, low, high, start, history_of(calls)) }
+  claim if succeeds { calls.is_true_to_each(sheet.structures, lifetimes) }
+  claim if succeeds and (old sheet).is_right(abouts, ask) { sheet.is_right(abouts, ask) }
   decreases high - low
 
   (covering, overlapping) = group_spans(edit spans, low, high)
   spec grouped = spans
+  spec split = Split { all, covering: spans[..covering], partial: spans[covering..overlapping] }
   add_all(edit structure, lifetimes, spans[..covering], edit calls)
 
   {
     if high - low == 1 {
-      ledger.ask(structure, low, edit calls, ask)
+      ledger.ask(structure, abouts, low, edit sheet, edit calls, ask)
+      proof one_turn_is_enough(split, low, start, history_of(calls))
     } else {
       middle = (low + high) / 2
-      edit partial = spans[covering..overlapping]
-      visit(edit structure, lifetimes, edit partial, low, middle, edit calls, ask)
-      proof copies_ignore_order(partial, grouped[covering..overlapping])
-      proof additions_ignore_order(partial, grouped[covering..overlapping], middle, high)
-      visit(edit structure, lifetimes, edit partial, middle, high, edit calls, ask)
+      edit rest = spans[covering..overlapping]
+      visit(edit structure, lifetimes, abouts, edit rest, low, middle, edit sheet, edit calls, ask)
+      spec halfway = history_of(calls)
+      spec reordered = rest
+      visit(edit structure, lifetimes, abouts, edit rest, middle, high, edit sheet, edit calls, ask)
+      proof two_halves_are_enough(split, reordered, low, high, start, halfway, history_of(calls))
+      proof permutation_transitive(rest, reordered, split.partial)
     }
   } catch failure {
     roll_back_latest(edit structure, lifetimes, covering, edit calls)

@@ -40,6 +40,14 @@ pub fn answer_timeline<S: Undoable, Time: Ordered + Copy, About, Answer: Owned, 
     is_true_of(why, lifetimes, questions) and identical(structure, old structure)
   }
 
+  // Each question gets an answer of its own. `answer_in_turn` says what the structure held then.
+  claim if succeeds { result.size == questions.size }
+  claim if succeeds {
+    every index, question in questions {
+      any then: S { is_answer(result[index], then, question.about, query) }
+    }
+  }
+
   check_times(lifetimes, questions)
   answer_in_turn(edit structure, lifetimes, questions, query, NoWitness {})
 }
@@ -54,37 +62,79 @@ internal fn answer_in_turn<Item: Owned, S: Undoable of Item, W: Witness<S>, Time
   _: W,
 ) -> List<Answer> fails E {
   proved require makes_sense(lifetimes, questions)
+  spec found = W.look_into(old structure)
+  spec most_additions = 2 * questions.size.bit_width()
+
+  // Each question's answer is the query's, from when the structure held the items that are alive at
+  // that question's time.
+  claim if succeeds { result.size == questions.size }
+  claim if succeeds {
+    every index, question in questions {
+      any then: S {
+        is_answer(result[index], then, question.about, query)
+          and holds_the_living(question.at, lifetimes, found, W.look_into(then))
+      }
+    }
+  }
 
   // What stood in the structure still does, and nothing else, even if `query` fails.
-  claim if W.look_into(old structure) is some(found) {
-    W.look_into(structure) is some(left) and identical(left.standing, found.standing)
+  claim if found is some(before) {
+    W.look_into(structure) is some(after) and identical(after.standing, before.standing)
   }
 
   // For each of its lifetimes, an item is added at most twice for each binary digit in the number
   // of questions.
   claim if succeeds {
-    was_added_at_most(
-      2 * questions.size.bit_width(),
-      lifetimes,
-      W.look_into(old structure),
-      W.look_into(structure),
-    )
+    was_added_at_most(most_additions, lifetimes, found, W.look_into(structure))
   }
 
   order = questions.sorted_indexes((a, b) => a.at < b.at)
   times = order.map(index => questions[index].at)
+  abouts: List<read About> = order.map(index => questions[index].about)
+  var sheet = Sheet<S, Answer>.new(questions.size)
   var calls: ProofOnly<Ledger<S, W>> = proof_only(Ledger<S, W>.opened_on(structure))
-  var answers = List<Answer?>.filled_by(questions.size, _ => none)
-  schedule.run(edit structure, lifetimes, times, edit calls, (current, turn) => {
-    index = order[turn]
-    answers[index] = some(query(current, questions[index].about))
-  })
+  schedule.run(edit structure, lifetimes, times, abouts, edit sheet, edit calls, query)
+  proof few_additions_of_items(calls, structure, lifetimes, most_additions)
+  spec filled = sheet
+  listed = as_listed(sheet.into_answers(), order)
+  prove every index, question in questions {
+    any then: S {
+      is_answer(listed[index], then, question.about, query)
+        and holds_the_living(question.at, lifetimes, found, W.look_into(then))
+    }
+  } by {
+    turn = order.find(index) else never
+    living_items_are_held(calls, filled.structures, lifetimes, turn, question.at)
+    then = filled.structures[turn]
+    prove identical(listed[index], filled.answers[turn])
+    prove is_answer(listed[index], then, question.about, query)
+      and holds_the_living(question.at, lifetimes, found, W.look_into(then))
+  }
 
-  proof few_additions_of_items(calls, structure, lifetimes, 2 * questions.size.bit_width())
-  List.filled_by(
-    answers.size,
-    index => answers[index].take() else panic("every question has a turn"),
-  )
+  listed
+}
+
+// Moves each turn's answer to the position of its question.
+fn as_listed<Answer: Owned>(take answers: List<Answer>, order: [Int]) -> List<Answer> {
+  proved require order.size == answers.size and order.all_distinct(index => index)
+  claim result.size == order.size
+  claim every turn, index in order {
+    0 <= index < result.size and identical(result[index], (old answers)[turn])
+  }
+
+  var slots = List<Answer?>.filled_by(order.size, _ => none)
+  for turn, answer in take answers {
+    invariant every done in 0..turn {
+      0 <= order[done] < slots.size and identical(slots[order[done]], some((old answers)[done]))
+    }
+
+    slots[order[turn]] = some(answer)
+  }
+
+  var listed = List<Answer>()
+  listed.reserve(slots.size)
+  for slot in take slots { listed.push(slot else panic("every question has a turn")) }
+  listed
 }
 
 // A NaN is the one time that isn't equal to itself. It has no place in the order, and would make
@@ -129,6 +179,26 @@ spec fn is_true_of<Item, About, Time: Ordered>(
       lifetimes.get(index) is some(bad) and (bad.from, bad.until) != (bad.from, bad.until)
     :question_has_nan(index) => questions.get(index) is some(bad) and bad.at != bad.at
   }
+}
+
+// Whether what was found still stands, beneath one copy of an item for each lifetime that takes in
+// this time, and nothing else does.
+spec fn holds_the_living<Item: Owned, Time: Ordered>(
+  time: Time,
+  lifetimes: [Lifetime<Item, Time>],
+  before: Additions<Item>?,
+  then: Additions<Item>?,
+) -> Bool {
+  found = before?.standing else return true
+  standing = then?.standing else return false
+  identical(standing.first_items(found.size), found) and every item: Item {
+    standing.count_of(item) - found.count_of(item)
+      == lifetimes.count(lifetime => lifetime.item == item and lifetime.takes_in(time))
+  }
+}
+
+spec fn Lifetime.takes_in<Item, Time: Ordered>(self, time: Time) -> Bool {
+  @from <= time and if @until is some(until) { time < until } else { true }
 }
 
 spec fn was_added_at_most<Item: Owned, Time>(

@@ -85,6 +85,7 @@ proof fn additions_in_parts(
 // Adding the covering spans' items, and passing the partial spans on to each half of `low..high`,
 // does just what all the spans call for.
 spec fn is_split(all: [Span], covering: [Span], partial: [Span], low: Int, high: Int) -> Bool {
+  opaque
   added = indexes_of(covering)
   holds_the_same = every turn in low..high {
     every index: Int {
@@ -129,6 +130,66 @@ proof fn grouping_splits(
   } by {
     additions_in_parts(spans, covering, overlapping, index, low, high)
   }
+}
+
+spec data Split { all: List<Span>, covering: List<Span>, partial: List<Span> }
+
+// A ledger's numbers, apart from its types, so that the lemmas about them are proved only once.
+spec data History { held: List<Int>, added: List<Int>, held_when_asked: List<List<Int>> }
+
+spec fn history_of<S: Undoable, W: Witness<S>>(calls: Ledger<S, W>) -> History {
+  History { held: calls.held, added: calls.added, held_when_asked: calls.held_when_asked }
+}
+
+// Whether the turns `low..high` have done just what the spans call for, on top of what was held.
+spec fn carries_out(spans: [Span], low: Int, high: Int, before: History, after: History) -> Bool {
+  opaque
+  if not 0 <= low < high or after.held_when_asked.size != high { return false }
+  holds_each_copy = every turn in low..high {
+    every index: Int {
+      after.held_when_asked[turn].count_of(index)
+        == before.held.count_of(index) + copies_at(spans, index, turn)
+    }
+  }
+
+  adds_each_piece = every index: Int {
+    after.added.count_of(index) == before.added.count_of(index) + additions(spans, index, low, high)
+  }
+
+  after.held_when_asked[..low] == before.held_when_asked and holds_each_copy and adds_each_piece
+}
+
+proof fn one_turn_is_enough(split: Split, turn: Int, before: History, after: History) {
+  require is_split(split.all, split.covering, [], turn, turn + 1),
+    before.held_when_asked.size == turn
+  require after.added == before.added + indexes_of(split.covering)
+  require after.held_when_asked
+    == before.held_when_asked + [before.held + indexes_of(split.covering)]
+  claim carries_out(split.all, turn, turn + 1, before, after)
+}
+
+proof fn two_halves_are_enough(
+  split: Split,
+  reordered: [Span],
+  low: Int,
+  high: Int,
+  before: History,
+  halfway: History,
+  after: History,
+) {
+  spec middle = (low + high) / 2
+  spec added = indexes_of(split.covering)
+  spec entered = History { ..before, held: before.held + added, added: before.added + added }
+
+  require is_split(split.all, split.covering, split.partial, low, high)
+  require is_permutation(reordered, split.partial), halfway.held == entered.held
+  require carries_out(split.partial, low, middle, entered, halfway)
+  require carries_out(reordered, middle, high, halfway, after)
+
+  claim carries_out(split.all, low, high, before, after)
+
+  copies_ignore_order(reordered, split.partial)
+  additions_ignore_order(reordered, split.partial, middle, high)
 }
 
 // A span that reaches an end of the range gets at most one piece at each level. Any other is cut

@@ -79,3 +79,53 @@ proof fn few_additions_of_items<S: Undoable, W: Witness<S>, Time>(
     }
   }
 }
+
+proof fn living_for_each_item<Item, Time: Ordered>(
+  item: Item,
+  held: [Int],
+  lifetimes: [Lifetime<Item, Time>],
+  limit: Int,
+  time: Time,
+) {
+  require 0 <= limit <= lifetimes.size
+  require every index, lifetime in lifetimes {
+    held.count_of(index) == Int(lifetime.takes_in(time))
+  }
+
+  claim count_for(item, held, lifetimes, limit)
+    == lifetimes[..limit].count(lifetime => lifetime.item == item and lifetime.takes_in(time))
+
+  if limit > 0 {
+    one_more_index(item, held, lifetimes, limit - 1)
+    living_for_each_item(item, held, lifetimes, limit - 1, time)
+  }
+}
+
+proof fn living_items_are_held<S: Undoable, W: Witness<S>, Time: Ordered>(
+  calls: Ledger<S, W>,
+  structures: [S],
+  lifetimes: [Lifetime<S.Item, Time>],
+  turn: Int,
+  time: Time,
+) {
+  require calls.is_true_to_each(structures, lifetimes), 0 <= turn < calls.held_when_asked.size
+
+  spec held = calls.held_when_asked[turn]
+  spec seen = W.look_into(structures[turn])
+
+  require every index, lifetime in lifetimes {
+    held.count_of(index) == Int(lifetime.takes_in(time))
+  }
+
+  claim holds_the_living(time, lifetimes, calls.found, seen)
+
+  if calls.found is some(found) and seen is some(then) {
+    prove every item: S.Item {
+      then.standing.count_of(item) - found.standing.count_of(item)
+        == lifetimes.count(lifetime => lifetime.item == item and lifetime.takes_in(time))
+    } by {
+      items_by_index(item, then.standing, found.standing, held, lifetimes)
+      living_for_each_item(item, held, lifetimes, lifetimes.size, time)
+    }
+  }
+}

@@ -71,6 +71,17 @@ fn oldest_of(first: Text, second: Text) -> Text? {
   guests.pop()
 }
 
+// So does this one, though its query edits a variable.
+fn numbered(questions: [Question<Text>]) -> List<Text> {
+  claim succeeds and result.size == questions.size
+
+  var guests = Guests {}, asked = 0
+  rollback.answer_timeline(edit guests, List<Lifetime<Text>>(), questions, (_, topic) => {
+    asked += 1
+    "{topic} {asked}"
+  })
+}
+
 fn main() {
   now = Clock.now()
   Console.print(guests_at(1, 3, [3, 1]))
@@ -83,6 +94,8 @@ fn main() {
   Console.print(first_to_leave(now + 1h, now))
   Console.print(first_to_leave<(F64, Text)>((0.5, "pear"), (0.5, "fig")))
   Console.print(oldest_of("ann", "bo") else "nobody")
+  questions = [Question<Text> { at: 2, about: "late" }, Question<Text> { at: 1, about: "early" }]
+  Console.print(numbered(questions).join(", "))
 }
 STET
 
@@ -101,4 +114,5 @@ bo [ann host] [host]
 bo [ann host] [host]
 bo [ann host] [host]
 ann
+late 2, early 1
 PRINTED

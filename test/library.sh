@@ -34,6 +34,8 @@ pub fn measure_at<S: Undoable>(
   at: Int,
   measure: fn(S) -> Int,
 ) -> List<Int> fails BadTimeline {
+  claim if succeeds { result.size == 1 }
+
   questions = [Question { at, about: () }]
   rollback.answer_timeline(edit structure, lifetimes, questions, (then, _) => measure(then))
 }
