@@ -91,6 +91,8 @@ pub fn use_public_timeline(
   lifetimes: [Lifetime<Int>],
   questions: [Question<Bool>],
 ) -> List<Int> {
+  claim never panics except ["deep recursion"]
+  claim terminates
   claim rollback.answer_in_turn.calls.size <= 1
   claim before rollback.answer_in_turn<Int, Pile, NoWitness, Int, Bool, Int>(given, lives, asked) {
     given == old pile and lives == lifetimes and asked == questions
@@ -124,6 +126,8 @@ pub fn use_float_timeline(
   })
 
   claim fails == (has_bad_lifetime or questions.any(question => question.at.is_nan()))
+  claim never panics except ["deep recursion"]
+  claim terminates
 
   _ = rollback.answer_timeline(edit pile, lifetimes, questions, (_, _) => ())
 }

@@ -29,7 +29,7 @@ internal fn run<S: Undoable, W: Witness<S>, Time: Ordered, About, Answer: Owned,
 ) fails E {
   proved require are_in_order(lifetimes, times)
   proved require identical(calls, Ledger<S, W>.opened_on(structure))
-  proved require sheet.answers.size == 0 == sheet.structures.size
+  proved require sheet.answers.size == 0 == sheet.structures.size and abouts.size == times.size
 
   // The structure gets the calls that are in the ledger, and no others.
   claim calls.is_true_to(structure, lifetimes) and identical(calls.found, old calls.found)
@@ -70,6 +70,7 @@ internal fn run<S: Undoable, W: Witness<S>, Time: Ordered, About, Answer: Owned,
 // Finds the turns at which each item is alive, given the turns' times, which are in order.
 fn spans_of<Item, Time: Ordered>(lifetimes: [Lifetime<Item, Time>], times: [Time]) -> List<Span> {
   proved require are_in_order(lifetimes, times)
+  claim are_within(result, lifetimes.size)
   claim every index: Int { result.count(span => span.lifetime == index) <= 1 }
   claim every turn, time in times {
     every index: Int {
@@ -112,6 +113,7 @@ fn visit<S: Undoable, W: Witness<S>, Time, About, Answer: Owned, E>(
   ask: fn(S, About) -> Answer fails E,
 ) fails E {
   require low < high
+  proved require high <= abouts.size and are_within(spans, lifetimes.size)
   proved require calls.held_when_asked.size == low == sheet.answers.size
   proved require calls.is_true_to(structure, lifetimes)
   proved require calls.is_true_to_each(sheet.structures, lifetimes)
@@ -176,6 +178,7 @@ fn add_all<S: Undoable, W: Witness<S>, Time>(
   edit calls: ProofOnly<Ledger<S, W>>,
 ) {
   proved require calls.is_true_to(structure, lifetimes)
+  proved require are_within(spans, lifetimes.size)
   claim calls.is_true_to(structure, lifetimes)
   claim identical(calls, after_adding(old calls, spans))
 

@@ -18,6 +18,7 @@ internal fn Sheet.answer_next<S, Answer: Owned, About, E>(
   abouts: [read About],
   query: fn(S, About) -> Answer fails E,
 ) fails E {
+  proved require @answers.size < abouts.size
   claim if succeeds { @answers.size == old @answers.size + 1 }
   claim if succeeds { identical(@structures, old @structures + [structure]) }
   claim if succeeds and (old self).is_right(abouts, query) { @is_right(abouts, query) }

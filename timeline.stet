@@ -117,10 +117,10 @@ internal fn answer_in_turn<Item: Owned, S: Undoable of Item, W: Witness<S>, Time
 // Moves each turn's answer to the position of its question.
 fn as_listed<Answer: Owned>(take answers: List<Answer>, order: [Int]) -> List<Answer> {
   proved require order.size == answers.size and order.all_distinct(index => index)
+  proved require every turn, index in order { 0 <= index < order.size and order.has(turn) }
+  claim never panics
   claim result.size == order.size
-  claim every turn, index in order {
-    0 <= index < result.size and identical(result[index], (old answers)[turn])
-  }
+  claim every turn, index in order { identical(result[index], (old answers)[turn]) }
 
   var slots = List<Answer?>.filled_by(order.size, _ => none)
   for turn, answer in take answers {
@@ -129,6 +129,10 @@ fn as_listed<Answer: Owned>(take answers: List<Answer>, order: [Int]) -> List<An
     }
 
     slots[order[turn]] = some(answer)
+  }
+
+  prove every index, slot in slots { slot is not none } by {
+    prove order.find(index) is some(turn) and order[turn] == index
   }
 
   var listed = List<Answer>()

@@ -12,6 +12,11 @@ spec fn after_adding<S: Undoable, W: Witness<S>>(
 
 spec fn indexes_of(spans: [Span]) -> [Int] { spans.map(span => Int(span.lifetime)) }
 
+// Whether each span is of a lifetime that's in the caller's list.
+spec fn are_within(spans: [Span], lifetime_count: Int) -> Bool {
+  spans.all(span => span.lifetime < lifetime_count)
+}
+
 // How many copies of one lifetime's item these spans call for at a turn.
 spec fn copies_at(spans: [Span], index: Int, turn: Int) -> Int {
   spans.count(span => span.lifetime == index and span.start <= turn < span.end)
