@@ -140,12 +140,26 @@ fn where_to_sort_from<Item: Owned, Priority: Ordered + Owned>(
   proved require entries.size > 0 and knows_lowest_ranks(entries)
   claim result <= entries[entries.size - 1].tag.lowest_at
 
+  // It takes the first power of two that's deep enough, or else the whole stack.
+  spec chosen = entries.size - result
+  claim result == 0 or (is_power_of_two(chosen) and is_deep_enough(entries, chosen))
+  claim every depth in 2..chosen {
+    not (is_power_of_two(depth) and is_deep_enough(entries, depth))
+  }
+
   var depth = 2
   while depth < entries.size {
+    invariant depth >= 2 and is_power_of_two(depth)
+    invariant every less in 2..min(depth, entries.size) {
+      not (is_power_of_two(less) and is_deep_enough(entries, less))
+    }
+
     start = entries.size - depth
     lowest_beneath = lowest_rank(entries[..start])
     leaving_first = entries[start..].count(entry => entry.tag.rank.is_before(lowest_beneath))
+    prove is_deep_enough(entries, depth) == (2 * leaving_first >= depth)
     if 2 * leaving_first >= depth { return start }
+    proof no_power_between(depth)
     depth *= 2
   }
 
@@ -199,6 +213,40 @@ spec fn ranked_items<Item: Owned, Priority: Ordered + Owned>(
 
 spec fn leaves_no_later<Priority: Ordered + Owned>(a: Rank<Priority>, b: Rank<Priority>) -> Bool {
   if a.priority == b.priority { a.arrival <= b.arrival } else { a.priority < b.priority }
+}
+
+// Whether half of the top `depth` entries leave before every entry that's beneath them.
+spec fn is_deep_enough<Item: Owned, Priority: Ordered + Owned>(
+  entries: [Entry<Item, Ranked<Priority>>],
+  depth: Int,
+) -> Bool {
+  if not 0 < depth <= entries.size { return false }
+  start = entries.size - depth
+  leaving_first = entries[start..].count(entry => {
+    every beneath in entries[..start] { not leaves_no_later(beneath.tag.rank, entry.tag.rank) }
+  })
+
+  2 * leaving_first >= depth
+}
+
+spec fn is_power_of_two(number: Int) -> Bool {
+  number == 1 or (number > 1 and number % 2 == 0 and is_power_of_two(number / 2))
+}
+
+proof fn no_power_between(power: Int) {
+  require is_power_of_two(power)
+  claim every number in power + 1..2 * power { not is_power_of_two(number) }
+
+  if power > 1 { no_power_between(power / 2) }
+}
+
+// This only has the search's cost proved, for Int priorities. It looks at no more than a few times
+// the entries that are then sorted.
+internal fn search_with_int_priorities(entries: [Entry<Int, Ranked<Int>>]) -> Size {
+  proved require entries.size > 0 and knows_lowest_ranks(entries)
+  claim cost.steps() <= 4 * (entries.size - result) + 4
+
+  where_to_sort_from(entries)
 }
 
 // Every entry's `lowest_at` is right.

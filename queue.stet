@@ -129,6 +129,7 @@ fn raise_front<S: Undoable + Owned>(edit stack: UndoStack<S, Half>, count: Int) 
 
 fn lowest_bit(number: Size) -> Int {
   claim if number > 0 { 0 < result <= number }
+  claim if number > 0 { result == 1 << number.trailing_zeros() }
 
   number & -number
 }

@@ -5,6 +5,8 @@ pub module
 
 part timeline, queue, priority_queue, proofs/timeline
 
+import cost
+
 import ./ledger { Ledger }
 import ./schedule
 import ./sheet { Sheet, is_answer }
