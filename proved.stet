@@ -2,7 +2,9 @@
 // proved for the types that it's given, so this gives it a structure that hides nothing: a list of
 // its items, in the order that they were added.
 
-import ./rollback { Lifetime, PriorityQueue, Question, Undoable }
+import cost
+
+import ./rollback { Lifetime, PriorityQueue, Question, Queue, Undoable }
 import ./undo_stack { UndoStack }
 import ./witness { Additions, NoWitness, Witness }
 
@@ -141,4 +143,30 @@ pub fn first_to_leave(pile: Pile, first: F64, second: F64) -> Int? {
   queue.push(2, second)
   _ = queue.lowest_priority()
   queue.pop()
+}
+
+// Each of these calls ends without a panic, whatever the queue has been through.
+pub fn use_queue(take queue: Queue<Pile>, item: Int) -> Pile {
+  claim never panics
+  claim terminates
+
+  queue.pop()
+  queue.push(item)
+  queue.into_structure()
+}
+
+// So does each of these. A `push` is left out, since it panics after 2^63 of them.
+pub fn use_priority_queue(take queue: PriorityQueue<Pile>) -> Pile {
+  claim never panics
+  claim terminates
+
+  queue.pop()
+  queue.into_structure()
+}
+
+pub fn peek(queue: PriorityQueue<Pile>) -> Int? {
+  claim never panics
+  claim cost.steps() <= 1
+
+  queue.lowest_priority()
 }
