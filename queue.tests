@@ -41,6 +41,21 @@ test "a queue agrees with a plain list" (bursts: List<Burst>) {
   }
 }
 
+test "a queue adds each item a logarithmic number of times, whatever the order of calls" (
+  bursts: List<Burst>,
+) {
+  var queue = Queue.new(Recorder {}), next = 0, largest = 0
+  for burst in bursts {
+    for item in next..next + burst.pushes { queue.push(item) }
+    next += burst.pushes
+    largest = max(largest, queue.size())
+    for _ in 0..burst.pops { queue.pop() }
+  }
+
+  while not queue.is_empty() { queue.pop() }
+  expect queue.structure().most_additions() <= 2 * largest.bit_width() + 1
+}
+
 // Slides a window along, `stride` items at a time. The queue never holds more than `width`.
 test "a queue adds each item a logarithmic number of times" {
   width = each(7, 255, 256, 1000)

@@ -1,0 +1,155 @@
+// Runs each kind of removal at a large size, in a built program, and checks what it costs.
+//
+// Additions are counted. Other work can only be timed, so one large run is set against as many
+// small ones as make the same number of items. If anything were quadratic, the large run would take
+// up to 256 times as long as those.
+
+import random
+import rollback { Lifetime, PriorityQueue, Question, Queue, Undoable }
+
+const small_size = 512
+const large_size = 256 * small_size
+
+// The logarithm and the cache account for up to 4 of this, and the rest is for a busy machine.
+const allowed_slowdown = 16
+const allowed_pause = 100ms
+
+// Items are numbered from 0. It keeps their running totals, and counts each one's additions.
+type Tally { totals: List<Int>, times_added: List<Int> }
+
+fn Tally.new(item_count: Int) -> Tally {
+  Tally { totals: [0], times_added: List.filled(item_count, 0) }
+}
+
+fn Tally.total(self) -> Int { @totals[@totals.size - 1] }
+
+Tally is Undoable {
+  fn add(edit self, item: Int) {
+    @totals.push(@total() + item)
+    @times_added[item] += 1
+  }
+
+  fn roll_back(edit self) { @totals.pop() }
+}
+
+fn check(holds: Bool, complaint: Str) {
+  if not holds { panic("{complaint}") }
+}
+
+// How a queue's size changes, as its items are pushed. It's drained at the end.
+type Shape = full | sliding | growing | sawtooth | nested_bursts
+
+fn Shape.pops_after(self, pushed: Int, item_count: Int) -> Int {
+  match self {
+    :full => 0
+    :sliding => Int(pushed > item_count / 4)
+    :growing => pushed % 2
+    :sawtooth => if pushed % (item_count / 4) == 0 { item_count / 8 + 1 } else { 0 }
+    :nested_bursts => if pushed > item_count / 4 { (1 << pushed.trailing_zeros()) / 16 } else { 0 }
+  }
+}
+
+type Pattern = rising | falling | equal | scattered | deadlines | zigzag | ruler
+
+fn Pattern.priority_of(self, item: Int, item_count: Int, edit rng: random.Rng) -> Int {
+  match self {
+    :rising => item
+    :falling => -item
+    :equal => 0
+    :scattered => rng.below(item_count)
+    :deadlines => item + rng.below(item_count / 2)
+    :zigzag => if item % 2 == 0 { item } else { -item }
+    :ruler => -(item + 1).trailing_zeros()
+  }
+}
+
+fn run_queue(shape: Shape, item_count: Int) {
+  var queue = Queue.new(Tally.new(item_count)), total = 0
+  for item in 0..item_count {
+    queue.push(item)
+    total += item
+    for _ in 0..shape.pops_after(item + 1, item_count) { total -= queue.pop() else 0 }
+    check(queue.structure().total() == total, "the structure holds the wrong items")
+  }
+
+  while queue.pop() is some(item) { total -= item }
+  check(total == 0 == queue.structure().total(), "an item was lost")
+  most = queue.structure().times_added.max() else 0
+  check(most <= 2 * item_count.bit_width() + 1, "an item was added too often")
+}
+
+fn run_priority_queue(shape: Shape, pattern: Pattern, item_count: Int) {
+  var queue = PriorityQueue<Tally>.new(Tally.new(item_count)), total = 0, rng = random.new(1)
+  for item in 0..item_count {
+    queue.push(item, pattern.priority_of(item, item_count, edit rng))
+    total += item
+    for _ in 0..shape.pops_after(item + 1, item_count) { total -= queue.pop() else 0 }
+    check(queue.structure().total() == total, "the structure holds the wrong items")
+  }
+
+  while queue.pop() is some(item) { total -= item }
+  check(total == 0 == queue.structure().total(), "an item was lost")
+  additions = queue.structure().times_added.sum()
+  check(additions <= 2 * item_count.bit_width() * item_count, "there were too many additions")
+}
+
+// There are as many questions as items, and they fall on this many different days.
+fn run_timeline(day_count: Int, item_count: Int) {
+  var tally = Tally.new(item_count), rng = random.new(1), changes = List.filled(day_count + 1, 0)
+  lifetimes = List.filled_by(item_count, item => {
+    (a, b) = (rng.below(day_count + 1), rng.below(day_count + 1))
+    changes[min(a, b)] += item
+    changes[max(a, b)] -= item
+    Lifetime<Int> { item, from: min(a, b), until: max(a, b) }
+  })
+
+  questions = List.filled_by(item_count, _ => Question<()> { at: rng.below(day_count), about: () })
+  answers = rollback.answer_timeline(
+    edit tally,
+    lifetimes,
+    questions,
+    (held, _) => held.total(),
+  ) catch why {
+    panic("a good timeline was refused: {why}")
+  }
+
+  for day in 1..day_count { changes[day] += changes[day - 1] }
+  check(answers == questions.map(question => changes[question.at]), "an answer is wrong")
+  check(tally.totals == [0], "the structure wasn't put back")
+  most = tally.times_added.max() else 0
+  check(most <= 2 * item_count.bit_width(), "an item was added too often")
+}
+
+fn time_of(work: fn()) -> Duration {
+  started = Clock.monotonic()
+  work()
+  Clock.monotonic() - started
+}
+
+// A pause of the machine can spoil one try, but a slow algorithm spoils them all.
+fn check_growth(name: Str, run: fn(Int)) {
+  Console.print(name)
+  for _ in 0..3 {
+    small = time_of(() => {
+      for _ in 0..large_size / small_size { run(small_size) }
+    })
+
+    large = time_of(() => run(large_size))
+    Console.print("  {small.ms()} ms in small runs, and {large.ms()} ms in one large run")
+    if large <= small * allowed_slowdown + allowed_pause { return }
+  }
+
+  panic("the time grows too fast with the size")
+}
+
+fn main() {
+  check_growth("timeline, on many days", size => run_timeline(size, size))
+  check_growth("timeline, on three days", size => run_timeline(3, size))
+  for shape in Shape.all {
+    check_growth("queue, {shape.name}", size => run_queue(shape, size))
+    for pattern in Pattern.all {
+      name = "priority queue, {shape.name}, {pattern.name}"
+      check_growth(name, size => run_priority_queue(shape, pattern, size))
+    }
+  }
+}
