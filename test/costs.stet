@@ -33,7 +33,11 @@ Tally is Undoable {
 }
 
 fn check(holds: Bool, complaint: Str) {
-  if not holds { panic("{complaint}") }
+  if holds { return }
+
+  // A built program's panic doesn't show its values.
+  Console.print(complaint)
+  panic("a check failed")
 }
 
 // How a queue's size changes, as its items are pushed. It's drained at the end.
