@@ -48,6 +48,28 @@ test "a timeline that makes no sense is refused" {
   expect held_at([good], [1.0, 2.0, nan]) fails :question_has_nan(2)
 }
 
+unique type Token { number: Int }
+unique type Shelf { name: Str, items: List<Int> }
+
+Shelf is Undoable {
+  fn add(edit self, item: Int) { @items.push(item) }
+  fn roll_back(edit self) { @items.pop() }
+}
+
+test "a structure may borrow, and no structure, question or answer has to be copied" {
+  name: Text = "top"
+  var shelf = Shelf { name, items: [] }
+  questions = List.filled_by(2, at => Question<Token> { at, about: Token { number: 10 + at } })
+  answers = answer_timeline(
+    edit shelf,
+    [Lifetime { item: 5, from: 1 }],
+    questions,
+    (held, token) => { Token { number: token.number + held.items.sum() } },
+  )
+
+  expect answers.map(answer => answer.number) == [10, 16] and shelf.name == "top"
+}
+
 data Stopped {}
 
 test "a query's failure stops the timeline, and the structure is put back" {
