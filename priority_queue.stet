@@ -93,7 +93,6 @@ pub fn PriorityQueue.pop(edit self) -> ignorable S.Item? {
 
   spec before = ranked_items(@stack.entries)
   spec leaving = before[before.size - 1]
-  prove is_permutation(before, (old self).items())
   prove every other in before { leaves_no_later(leaving.rank, other.rank) }
   entry = @stack.pop()
   prove identical(ranked_items(@stack.entries) + [leaving], before)
@@ -150,6 +149,8 @@ fn where_to_sort_from<Item: Owned, Priority: Ordered + Owned>(
   var depth = 2
   while depth < entries.size {
     invariant depth >= 2 and is_power_of_two(depth)
+
+    // No smaller power of two was deep enough.
     invariant every less in 2..min(depth, entries.size) {
       not (is_power_of_two(less) and is_deep_enough(entries, less))
     }

@@ -113,7 +113,6 @@ fn raise_front<S: Undoable + Owned>(edit stack: UndoStack<S, Half>, count: Int) 
   }
 
   while back.pop() is some(item) {
-    invariant identical(items_in(stack.entries, :front) + front.reversed(), old_front)
     invariant identical(items_in(stack.entries, :back) + back.reversed(), old_back)
 
     stack.push(item, :back)

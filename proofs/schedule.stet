@@ -22,13 +22,6 @@ spec fn copies_at(spans: [Span], index: Int, turn: Int) -> Int {
   spans.count(span => span.lifetime == index and span.start <= turn < span.end)
 }
 
-proof fn copies_ignore_order(a: [Span], b: [Span]) {
-  require is_permutation(a, b)
-  claim every index: Int {
-    every turn: Int { copies_at(a, index, turn) == copies_at(b, index, turn) }
-  }
-}
-
 proof fn copies_in_parts(spans: [Span], covering: Int, overlapping: Int, index: Int, turn: Int) {
   require 0 <= covering <= overlapping <= spans.size
   require every span in spans[..covering] { span.start <= turn < span.end }
@@ -57,13 +50,6 @@ spec fn additions_in_halves(spans: [Span], index: Int, low: Int, high: Int) -> I
   if high - low <= 1 { return 0 }
   middle = (low + high) / 2
   additions(spans, index, low, middle) + additions(spans, index, middle, high)
-}
-
-proof fn additions_ignore_order(a: [Span], b: [Span], low: Int, high: Int) {
-  require is_permutation(a, b)
-  claim every index: Int {
-    additions(a, index, low, high) == additions(b, index, low, high)
-  }
 }
 
 proof fn additions_in_parts(
@@ -192,9 +178,6 @@ proof fn two_halves_are_enough(
   require carries_out(reordered, middle, high, halfway, after)
 
   claim carries_out(split.all, low, high, before, after)
-
-  copies_ignore_order(reordered, split.partial)
-  additions_ignore_order(reordered, split.partial, middle, high)
 }
 
 // A span that reaches an end of the range gets at most one piece at each level. Any other is cut

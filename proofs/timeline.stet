@@ -95,10 +95,7 @@ proof fn living_for_each_item<Item, Time: Ordered>(
   claim count_for(item, held, lifetimes, limit)
     == lifetimes[..limit].count(lifetime => lifetime.item == item and lifetime.takes_in(time))
 
-  if limit > 0 {
-    one_more_index(item, held, lifetimes, limit - 1)
-    living_for_each_item(item, held, lifetimes, limit - 1, time)
-  }
+  if limit > 0 { living_for_each_item(item, held, lifetimes, limit - 1, time) }
 }
 
 proof fn living_items_are_held<S: Undoable, W: Witness<S>, Time: Ordered>(
