@@ -113,6 +113,9 @@ test "a timeline agrees with looking at every item" (stays: List<Stay>, days: Li
 
     expect answers[index] == (index, alive)
   }
+
+  // An item is only added if some question sees it.
+  for item, _ in recorder.times_added { expect answers.any(answer => answer.1.has(item)) }
 }
 
 test "every possible lifetime is added a logarithmic number of times" {
