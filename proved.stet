@@ -52,8 +52,6 @@ pub fn give_back(pile: Pile, steps: [Step]) -> Pile {
   use_undo_stack(pile, steps).into_structure()
 }
 
-pub data Refused {}
-
 // Each question asks how many copies of one item the pile holds. Its answer counts those that the
 // pile began with, and the lifetimes of that item that take in the question's own time.
 pub fn count_copies(
@@ -87,7 +85,8 @@ pub fn use_timeline(edit pile: Pile, lifetimes: [Lifetime<Int>], questions: [Que
   _ = rollback.answer_in_turn(edit pile, lifetimes, questions, size_unless_refused, PileWitness {})
 }
 
-// `answer_timeline` adds nothing to `answer_in_turn`, so the claims above are true of it too.
+// `answer_timeline` adds nothing to `answer_in_turn`, so the claims above are true of it too. It
+// also ends without a panic. The recursion is only as deep as the number of questions has bits.
 pub fn use_public_timeline(
   edit pile: Pile,
   lifetimes: [Lifetime<Int>],
@@ -111,6 +110,8 @@ pub fn use_public_timeline(
 
   rollback.answer_timeline(edit pile, lifetimes, questions, size_unless_refused)
 }
+
+pub data Refused {}
 
 fn size_unless_refused(pile: Pile, should_fail: Bool) -> Int {
   if should_fail { fail Refused {} }
@@ -146,21 +147,21 @@ pub fn first_to_leave(pile: Pile, first: F64, second: F64) -> Int? {
 }
 
 // Each of these calls ends without a panic, whatever the queue has been through.
-pub fn use_queue(take queue: Queue<Pile>, item: Int) -> Pile {
+pub fn use_queue(take queue: Queue<Pile>, step: Step?) -> Pile {
   claim never panics
   claim terminates
 
-  queue.pop()
-  queue.push(item)
+  if step is some(:push(item)) { queue.push(item) }
+  if step is some(:pop) { queue.pop() }
   queue.into_structure()
 }
 
 // So does each of these. A `push` is left out, since it panics after 2^63 of them.
-pub fn use_priority_queue(take queue: PriorityQueue<Pile>) -> Pile {
+pub fn use_priority_queue(take queue: PriorityQueue<Pile>, should_pop: Bool) -> Pile {
   claim never panics
   claim terminates
 
-  queue.pop()
+  if should_pop { queue.pop() }
   queue.into_structure()
 }
 
