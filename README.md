@@ -79,16 +79,30 @@ With a million items and a structure that does next to nothing, a timeline of a 
 
 ## What's proved
 On a timeline:
-- The queries run in order of time. At each one, the structure holds every item that's alive then, once, and no other of the timeline's items.
-- No item is added more than twice for each binary digit in the number of questions.
-- Every addition is rolled back by the end, and nothing else is. Unlike the first two, this also covers a timeline whose query fails.
+- It's refused if a lifetime ends before it starts or a time is NaN, and never otherwise. The refusal names a real fault, and your structure is untouched.
+- Each question's answer is what your query returns for that question, from a structure that holds what it began with, and above that one copy of an item for each lifetime that takes in the question's time.
+- Afterward the structure holds just what it began with, in the same order, even if the query failed. None of your own additions is ever rolled back.
+- For each of its lifetimes, an item is added at most twice for each binary digit in the number of questions.
+- It ends, and doesn't panic. The proof leaves out running out of stack, in a recursion that halves the questions each time.
 
 In the queues:
 - The structure holds what it began with, and exactly the queue's items.
-- `Queue.pop` removes the oldest item. `PriorityQueue.pop` removes the one with the lowest priority, and the oldest if several tie. Each returns none only when its queue is empty, and neither `push` nor `pop` loses or repeats another item.
+- `Queue.pop` removes the oldest item. `PriorityQueue.pop` removes the one with the lowest priority, and the oldest if several tie. Each returns none only when its queue is empty, and neither `push` nor `pop` loses or repeats another item. `size`, `is_empty` and `lowest_priority` are right.
+- `Queue.push`, and each queue's `pop` and `into_structure`, end without a panic.
+- With Int priorities, `lowest_priority` takes constant time, and finding how many items a `pop` has to sort takes time that's linear in that many.
 
-The proofs are about the package's own record of the calls that it makes, and proved.stet shows that each recorded addition and rollback has the same effect on a plain list. They're checked for Int times and priorities, and for the structures in this project. They can't show that your `roll_back` undoes your `add`.
+### Where the proofs stop
+- Generic code is proved for the types that this project gives it: Int and float times and priorities, and its own structures and queries. What a structure really holds, and that nothing panics, are proved for a plain list of Ints with Int times, in proved.stet. No proof can show that your `roll_back` undoes your `add`, or that your code doesn't panic.
+- What the structure holds on a timeline is claimed of the inner function `answer_in_turn`, which can be given a way to look into the list. proved.stet shows that `answer_timeline` passes it the same structure and lists, and does nothing more to the structure or the answers.
+- The claim about answers is for a query that changes nothing and uses no ports. It and the limit on additions say nothing of a timeline whose query fails.
+- The queues' claims are about their undo stack's record of the items. Only the stack can change the structure, and proved.stet shows that the list matches that record after any pushes and pops, and that emptying the stack gives the list back as it was.
 
-These are only tested: that a timeline makes no call outside that record, that each question is matched with its own time and answer, which timelines are refused, `into_structure`, other types of time and priority, and how many additions the queues make.
+### What's only tested
+- That the query is called once for each question, earliest first and in listed order on a tie, and that its failure stops the timeline and is passed on.
+- That an item that no question would see is never added.
+- That each queue's `into_structure` gives back what its stack does.
+- How many additions the queues make, and how the time of all three grows. test/costs.stet runs 131,072 items through 42 patterns of calls, priorities and times. Memory use isn't tested.
+- Other types of time and priority, and use from another project. test/importer.sh runs the example above, and proves and builds a program that imports the package. test/library.sh proves a generic library that does.
 
-A NaN priority is checked for on every `push`, and panics. Some indexes and counters are also checked at run time, so it isn't proved that the package never panics.
+### What's checked at run time
+A NaN priority is checked for on every `push`, and panics. So does a priority queue's count of pushes, if it passes 2⁶³.
