@@ -88,8 +88,8 @@ On a timeline:
 In the queues:
 - The structure holds what it began with, and exactly the queue's items.
 - `Queue.pop` removes the oldest item. `PriorityQueue.pop` removes the one with the lowest priority, and the oldest if several tie. Each returns none only when its queue is empty, and neither `push` nor `pop` loses or repeats another item. `size`, `is_empty` and `lowest_priority` are right.
-- `Queue.push`, and each queue's `pop` and `into_structure`, end without a panic.
-- With Int priorities, `lowest_priority` takes constant time, and finding how many items a `pop` has to sort takes time that's linear in that many.
+- `Queue.push`, `lowest_priority`, and each queue's `pop` and `into_structure`, end without a panic.
+- The search for how many items `PriorityQueue.pop` has to sort gives the first power of two that's enough, or else all of them. The costs rest on that, but aren't proved themselves.
 
 ### Where the proofs stop
 - Generic code is proved for the types that this project gives it: Int and float times and priorities, and its own structures and queries. What a structure really holds, and that nothing panics, are proved for a plain list of Ints with Int times, in proved.stet. No proof can show that your `roll_back` undoes your `add`, or that your code doesn't panic.

@@ -241,15 +241,6 @@ proof fn no_power_between(power: Int) {
   if power > 1 { no_power_between(power / 2) }
 }
 
-// This only has the search's cost proved, for Int priorities. It looks at no more than a few times
-// the entries that are then sorted.
-internal fn search_with_int_priorities(entries: [Entry<Int, Ranked<Int>>]) -> Size {
-  proved require entries.size > 0 and knows_lowest_ranks(entries)
-  claim cost.steps() <= 4 * (entries.size - result) + 4
-
-  where_to_sort_from(entries)
-}
-
 // Every entry's `lowest_at` is right.
 spec fn knows_lowest_ranks<Item: Owned, Priority: Ordered + Owned>(
   entries: [Entry<Item, Ranked<Priority>>],

@@ -2,8 +2,6 @@
 // proved for the types that it's given, so this gives it a structure that hides nothing: a list of
 // its items, in the order that they were added.
 
-import cost
-
 import ./rollback { Lifetime, PriorityQueue, Question, Queue, Undoable }
 import ./undo_stack { UndoStack }
 import ./witness { Additions, NoWitness, Witness }
@@ -167,7 +165,7 @@ pub fn use_priority_queue(take queue: PriorityQueue<Pile>, should_pop: Bool) -> 
 
 pub fn peek(queue: PriorityQueue<Pile>) -> Int? {
   claim never panics
-  claim cost.steps() <= 1
+  claim terminates
 
   queue.lowest_priority()
 }

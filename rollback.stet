@@ -5,8 +5,6 @@ pub module
 
 part timeline, queue, priority_queue, proofs/timeline
 
-import cost
-
 import ./ledger { Ledger }
 import ./schedule
 import ./sheet { Sheet, is_answer }

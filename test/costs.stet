@@ -87,6 +87,7 @@ fn run_priority_queue(shape: Shape, pattern: Pattern, item_count: Int) {
   for item in 0..item_count {
     queue.push(item, pattern.priority_of(item, item_count, edit rng))
     total += item
+    check(queue.lowest_priority() is not none, "there's no lowest priority")
     for _ in 0..shape.pops_after(item + 1, item_count) { total -= queue.pop() else 0 }
     check(queue.structure().total() == total, "the structure holds the wrong items")
   }
