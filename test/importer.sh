@@ -82,6 +82,16 @@ fn numbered(questions: [Question<Text>]) -> List<Text> {
   })
 }
 
+// This one takes `makes_sense` at its word, for a time that has several parts.
+fn is_answered(from: (Int, F64), until: (Int, F64), questions: [Question<(), (Int, F64)>]) -> Bool {
+  claim result == rollback.makes_sense([Lifetime { item: "ann", from, until }], questions)
+
+  var guests = Guests {}
+  stays = [Lifetime<Text, (Int, F64)> { item: "ann", from, until }]
+  _ = rollback.answer_timeline(edit guests, stays, questions, (_, _) => ()) catch _ { return false }
+  true
+}
+
 fn main() {
   now = Clock.now()
   Console.print(guests_at(1, 3, [3, 1]))
@@ -96,6 +106,7 @@ fn main() {
   Console.print(oldest_of("ann", "bo") else "nobody")
   questions = [Question<Text> { at: 2, about: "late" }, Question<Text> { at: 1, about: "early" }]
   Console.print(numbered(questions).join(", "))
+  Console.print("{is_answered((1, 0.5), (2, 0.5), [])} {is_answered((1, 0.0 / 0.0), (2, 0.5), [])}")
 }
 STET
 
@@ -115,4 +126,5 @@ bo [ann host] [host]
 bo [ann host] [host]
 ann
 late 2, early 1
+true false
 PRINTED
