@@ -133,6 +133,27 @@ pub fn use_float_timeline(
   _ = rollback.answer_timeline(edit pile, lifetimes, questions, (_, _) => ())
 }
 
+pub data Stamp { day: Int, seconds: F64 }
+
+Stamp is Ordered
+
+// A NaN in any part of a time is refused, even where an earlier part would decide the order.
+pub fn use_compound_timeline(
+  edit pile: Pile,
+  lifetimes: [Lifetime<Int, Stamp>],
+  questions: [Question<(), Stamp>],
+) {
+  spec has_bad_lifetime = lifetimes.any(life => {
+    life.from.seconds.is_nan()
+      or (life.until is some(until) and (until.seconds.is_nan() or until < life.from))
+  })
+
+  claim fails == (has_bad_lifetime or questions.any(question => question.at.seconds.is_nan()))
+  claim succeeds == rollback.makes_sense(lifetimes, questions)
+
+  _ = rollback.answer_timeline(edit pile, lifetimes, questions, (_, _) => ())
+}
+
 // This has a priority queue's claims proved for floats, whose `==` and `<` go wrong on a NaN.
 pub fn first_to_leave(pile: Pile, first: F64, second: F64) -> Int? {
   claim result == if second < first { 2 } else { 1 }
