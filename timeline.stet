@@ -162,13 +162,18 @@ fn check_times<Item, About, Time: Ordered>(
   }
 }
 
-// No comparison with a NaN is true, so this rules those out too.
+// Whether no time has a NaN, and no lifetime ends before it starts. `<=` alone would miss the NaN
+// in `(1, NaN) <= (2, 0.0)`, since the first part that differs decides.
 pub spec fn makes_sense<Item, About, Time: Ordered>(
   lifetimes: [Lifetime<Item, Time>],
   questions: [Question<About, Time>],
 ) -> Bool {
-  lifetimes.all(lifetime => lifetime.from <= (lifetime.until else lifetime.from))
-    and questions.all(question => question.at <= question.at)
+  lifetimes.all(lifetime => lifetime.makes_sense())
+    and questions.all(question => question.at == question.at)
+}
+
+spec fn Lifetime.makes_sense<Item, Time: Ordered>(self) -> Bool {
+  @from == @from and if @until is some(until) { until == until and @from <= until }
 }
 
 spec fn is_true_of<Item, About, Time: Ordered>(
