@@ -97,12 +97,14 @@ fn main() {
   Console.print(guests_at(1, 3, [3, 1]))
   Console.print(guests_at(0.5, 1.5, [1.5, 0.5]))
   Console.print(guests_at(now, now + 1h, [now + 1h, now]))
+  Console.print(guests_at<List<F64>>([0.5], [0.5, 1.0], [[0.5, 1.0], [0.5, 0.0]]))
   Console.print(guests_at(0.5, 1.5, [0.0]))
   Console.print(guests_at(0.5, 1.5, [0.0 / 0.0]))
   Console.print(first_to_leave(2, 1))
   Console.print(first_to_leave(0.5, -0.5))
   Console.print(first_to_leave(now + 1h, now))
   Console.print(first_to_leave<(F64, Text)>((0.5, "pear"), (0.5, "fig")))
+  Console.print(first_to_leave<[F64; 2]>([0.5, 2.0], [0.5, 1.0]))
   Console.print(oldest_of("ann", "bo") else "nobody")
   questions = [Question<Text> { at: 2, about: "late" }, Question<Text> { at: 1, about: "early" }]
   Console.print(numbered(questions).join(", "))
@@ -118,8 +120,10 @@ diff - printed <<'PRINTED'
 [bo] [ann bo]
 [bo] [ann bo]
 [bo] [ann bo]
+[bo] [ann bo]
 closed
 question 0 has a time that isn't a number
+bo [ann host] [host]
 bo [ann host] [host]
 bo [ann host] [host]
 bo [ann host] [host]
