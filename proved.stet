@@ -165,6 +165,21 @@ pub fn first_to_leave(pile: Pile, first: F64, second: F64) -> Int? {
   queue.pop()
 }
 
+// These two have the claims proved for lists, whose order is the hardest for the prover to follow.
+pub fn use_list_times(
+  edit pile: Pile,
+  lifetimes: [Lifetime<Int, List<F64>>],
+  questions: [Question<(), List<F64>>],
+) {
+  _ = rollback.answer_timeline(edit pile, lifetimes, questions, (_, _) => ())
+}
+
+pub fn use_list_priorities(edit queue: PriorityQueue<Pile, List<F64>>, priority: List<F64>) {
+  if priority == priority { queue.push(1, priority) }
+  _ = queue.lowest_priority()
+  queue.pop()
+}
+
 // Each of these calls ends without a panic, whatever the queue has been through.
 pub fn use_queue(take queue: Queue<Pile>, step: Step?) -> Pile {
   claim never panics
