@@ -6,6 +6,8 @@ type Rank<Priority: Ordered + Owned> { priority: Priority, arrival: Int }
   claim @priority == @priority
 
 fn Rank.is_before(self, other: Rank<Priority>) -> Bool {
+  claim result == not leaves_no_later(other, self)
+
   @priority < other.priority or (@priority == other.priority and @arrival < other.arrival)
 }
 
@@ -212,8 +214,25 @@ spec fn ranked_items<Item: Owned, Priority: Ordered + Owned>(
   entries.map(entry => Waiting { item: entry.item, rank: entry.tag.rank })
 }
 
+// It's opaque so that proofs go by the two laws below. If they look inside it, they get lost on a
+// priority that holds a list or an array.
 spec fn leaves_no_later<Priority: Ordered + Owned>(a: Rank<Priority>, b: Rank<Priority>) -> Bool {
+  opaque
   if a.priority == b.priority { a.arrival <= b.arrival } else { a.priority < b.priority }
+}
+
+proof fn any_two_ranks_compare<Priority: Ordered + Owned>(a: Rank<Priority>, b: Rank<Priority>) {
+  about leaves_no_later(a, b)
+  claim leaves_no_later(a, b) or leaves_no_later(b, a)
+}
+
+proof fn ranks_are_transitive<Priority: Ordered + Owned>(
+  a: Rank<Priority>,
+  b: Rank<Priority>,
+  c: Rank<Priority>,
+) {
+  about leaves_no_later(a, b), leaves_no_later(b, c)
+  claim if leaves_no_later(a, b) and leaves_no_later(b, c) { leaves_no_later(a, c) }
 }
 
 // Whether half of the top `depth` entries leave before every entry that's beneath them.

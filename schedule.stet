@@ -95,6 +95,16 @@ fn spans_of<Item, Time: Ordered>(lifetimes: [Lifetime<Item, Time>], times: [Time
 fn turns_before<Time: Ordered>(times: [Time], limit: Time) -> Size {
   proved require times.is_sorted()
   claim every turn, time in times { (turn < result) == (time < limit) }
+  claim every turn, time in times {
+    if time == time and limit == limit { (result <= turn) == (limit <= time) }
+  }
+
+  proof earlier_times_come_first(times, limit)
+  prove every time in times {
+    if time == time and limit == limit { (limit <= time) == not time < limit }
+  } by {
+    any_two_times_compare(time, limit)
+  }
 
   times.partition_point(time => time < limit)
 }

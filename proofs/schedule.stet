@@ -214,3 +214,23 @@ proof fn reordering_a_part(a: [Span], b: [Span], start: Int, end: Int) {
   require is_permutation(a[start..end], b[start..end])
   claim is_permutation(a, b)
 }
+
+// The prover needs the laws of order spelled out for a time that holds a list or an array.
+proof fn any_two_times_compare<Time: Ordered>(a: Time, b: Time) {
+  claim if a == a and b == b { (b <= a) == not a < b }
+}
+
+proof fn times_are_transitive<Time: Ordered>(a: Time, b: Time, c: Time) {
+  claim if a <= b and b < c { a < c }
+}
+
+proof fn earlier_times_come_first<Time: Ordered>(times: [Time], limit: Time) {
+  require times.is_sorted()
+  claim times.is_partitioned(time => time < limit)
+
+  prove every turn in 1..times.size {
+    if times[turn] < limit { times[turn - 1] < limit }
+  } by {
+    times_are_transitive(times[turn - 1], times[turn], limit)
+  }
+}
