@@ -4,6 +4,7 @@
 - Should "arbitrary" removal work live too? SPEC.md only names oldest-first and priority removal as live, so removing any item at any time needs a known timeline.
 - Is an item alive at the time that its life ends? Here it isn't, and it is at the time that its life begins.
 - Which priority leaves first? Here it's the lowest, so that a deadline can be a priority. Of equal ones, it's the oldest.
+- Should a query's failure be wrapped? Here it's passed on as it is, so a caller can't tell a refusal of their timeline from a `BadTimeline` that their query failed with. Wrapping would tell them apart, but change every caller's `catch`.
 
 ## Rules that must always hold
 1. Whenever I query my structure, it holds exactly the items that are alive then, on top of what it held when I handed it over.

@@ -59,7 +59,8 @@ demo/ does all three with a union-find: `stet build demo/main.stet -o tmp/demo &
 - An item is alive at `from`, and up to but not at `until`. With no `until`, it never leaves.
 - Neither list has to be sorted. A time can be of any ordered type, such as an Int or a Moment.
 - Your structure is left as it was found. If the query fails, that failure ends the timeline and is passed on.
-- It fails with `BadTimeline`, before it adds anything, if a lifetime ends before it starts or a time is NaN.
+- It fails with `BadTimeline`, before it adds anything, if a lifetime ends before it starts or any part of a time is NaN.
+- If your query runs a timeline of its own, catch that one's `BadTimeline` inside the query. Otherwise it's passed on like any failure, and looks like the outer timeline's, though its position is in the inner one's list.
 
 ## Queues
 | Call | What it does |

@@ -85,16 +85,41 @@ test "a query's failure stops the timeline, and the structure is put back" {
   expect recorder.items == [99] and asked == stop_at + 1
 }
 
+test "a query may run a timeline of its own, whose refusal is passed on unchanged" {
+  var recorder = Recorder { items: [99] }
+  good = Lifetime { item: 1, from: 0 }
+  inner = [good, Lifetime { ..good, until: -1 }]
+  questions = [Question { at: 0, about: () }]
+  expect answer_timeline(edit recorder, [good], questions, (_, _) => held_at(inner, [
+    0,
+  ])) fails :lifetime_ends_before_start(1)
+  expect recorder.items == [99] and recorder.total_additions() == 1
+}
+
 type Day = Int where -12 <= it <= 12
 type Days = Int where 0 <= it <= 24
 data Stay { from: Day, length: Days? }
 
-test "a timeline agrees with looking at every item" (stays: List<Stay>, days: List<Day>) {
-  lifetimes = List.filled_by(stays.size, item => {
+fn lifetimes_of(stays: [Stay]) -> List<Lifetime<Int>> {
+  List.filled_by(stays.size, item => {
     stay = stays[item]
     Lifetime<Int> { item, from: stay.from, until: stay.length.map(length => stay.from + length) }
   })
+}
 
+// What a structure that began with -1 should hold on this day.
+fn alive_on(day: Int, stays: [Stay]) -> List<Int> {
+  var alive: List<Int> = [-1]
+  for item, stay in stays {
+    has_left = stay.length is some(length) and day - stay.from >= length
+    if day >= stay.from and not has_left { alive.push(item) }
+  }
+
+  alive
+}
+
+test "a timeline agrees with looking at every item" (stays: List<Stay>, days: List<Day>) {
+  lifetimes = lifetimes_of(stays)
   questions = List.filled_by(days.size, index => Question<Int> { at: days[index], about: index })
   var recorder = Recorder { items: [-1] }, asked = List<Int>()
   answers = answer_timeline(edit recorder, lifetimes, questions, (held, index) => {
@@ -104,18 +129,25 @@ test "a timeline agrees with looking at every item" (stays: List<Stay>, days: Li
 
   expect recorder.items == [-1] and answers.size == days.size
   expect asked == List.filled_by(days.size, index => index).sorted_by(index => (days[index], index))
-  for index, day in days {
-    var alive: List<Int> = [-1]
-    for item, stay in stays {
-      has_left = stay.length is some(length) and day - stay.from >= length
-      if day >= stay.from and not has_left { alive.push(item) }
-    }
-
-    expect answers[index] == (index, alive)
-  }
+  for index, day in days { expect answers[index] == (index, alive_on(day, stays)) }
 
   // An item is only added if some question sees it.
   for item, _ in recorder.times_added { expect answers.any(answer => answer.1.has(item)) }
+}
+
+test "a timeline keeps its rules up to whichever query fails" (stays: List<Stay>, days: List<Day>) {
+  questions = days.map(day => Question<()> { at: day, about: () })
+  expected = days.sorted().map(day => alive_on(day, stays))
+  for stop_at in 1..=days.size {
+    var recorder = Recorder { items: [-1] }, seen = List<List<Int>>()
+    expect answer_timeline(edit recorder, lifetimes_of(stays), questions, (held, _) => {
+      seen.push(held.items.sorted())
+      if seen.size == stop_at { fail Stopped {} }
+    }) fails Stopped {}
+
+    expect seen == expected[..stop_at] and recorder.items == [-1]
+    expect recorder.most_additions() <= 2 * days.size.bit_width()
+  }
 }
 
 test "every possible lifetime is added a logarithmic number of times" {
