@@ -70,6 +70,20 @@ test "a priority queue agrees with a plain list" (rounds: List<Round>) {
   }
 }
 
+test "a priority queue gives its structure back after any calls" (
+  own: List<Int>,
+  rounds: List<Round>,
+) {
+  var queue = PriorityQueue<Recorder>.new(Recorder { items: own })
+  for round in rounds {
+    for item, priority in round.priorities { queue.push(item, priority) }
+    for _ in 0..round.pops { queue.pop() }
+    expect queue.structure().items.starts_with(own)
+  }
+
+  expect queue.into_structure().items == own
+}
+
 type Pattern = rising | falling | equal | scattered | deadlines | zigzag
 
 test "a priority queue makes a logarithmic number of additions, on average" {

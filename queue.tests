@@ -41,6 +41,17 @@ test "a queue agrees with a plain list" (bursts: List<Burst>) {
   }
 }
 
+test "a queue gives its structure back after any calls" (own: List<Int>, bursts: List<Burst>) {
+  var queue = Queue.new(Recorder { items: own })
+  for burst in bursts {
+    for item in 0..burst.pushes { queue.push(item) }
+    for _ in 0..burst.pops { queue.pop() }
+    expect queue.structure().items.starts_with(own)
+  }
+
+  expect queue.into_structure().items == own
+}
+
 test "a queue adds each item a logarithmic number of times, whatever the order of calls" (
   bursts: List<Burst>,
 ) {
