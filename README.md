@@ -87,23 +87,24 @@ On a timeline:
 - It ends, and doesn't panic. The proof leaves out running out of stack, in a recursion that halves the questions each time.
 
 In the queues:
-- The structure holds what it began with, and exactly the queue's items.
+- The additions that a queue has on record as standing in the structure are exactly its items.
 - `Queue.pop` removes the oldest item. `PriorityQueue.pop` removes the one with the lowest priority, and the oldest if several tie. Each returns none only when its queue is empty, and neither `push` nor `pop` loses or repeats another item. `size`, `is_empty` and `lowest_priority` are right.
 - `Queue.push`, `lowest_priority`, and each queue's `pop` and `into_structure`, end without a panic.
 - The search for how many items `PriorityQueue.pop` has to sort gives the first power of two that's enough, or else all of them. The costs rest on that, but aren't proved themselves.
 
 ### Where the proofs stop
-- Generic code is proved for the types that this project gives it: Int and float times and priorities, and its own structures and queries. What a structure really holds, and that nothing panics, are proved for a plain list of Ints with Int times, in proved.stet. No proof can show that your `roll_back` undoes your `add`, or that your code doesn't panic.
+- Generic code is proved for the types that this project gives it: Ints, floats and lists of floats as times and priorities, a record as a time, and its own structures and queries. What a structure really holds, and that nothing panics, are proved for a plain list of Ints with Int times, in proved.stet. No proof can show that your `roll_back` undoes your `add`, or that your code doesn't panic.
 - What the structure holds on a timeline is claimed of the inner function `answer_in_turn`, which can be given a way to look into the list. proved.stet shows that `answer_timeline` passes it the same structure and lists, and does nothing more to the structure or the answers.
 - The claim about answers is for a query that changes nothing and uses no ports. It and the limit on additions say nothing of a timeline whose query fails.
-- The queues' claims are about their undo stack's record of the items. Only the stack can change the structure, and proved.stet shows that the list matches that record after any pushes and pops, and that emptying the stack gives the list back as it was.
+- The queues' claims are about their undo stack's record of the items. Only the stack can change the structure, and proved.stet shows that the list matches that record after any pushes and pops, and that emptying the stack gives the list back as it was. No claim says that those are the only ways to change the stack, so a new function in undo_stack.stet needs a place in that proof too.
 
 ### What's only tested
 - That the query is called once for each question, earliest first and in listed order on a tie, and that its failure stops the timeline and is passed on.
 - That an item that no question would see is never added.
-- That each queue's `into_structure` gives back what its stack does.
+- That the queries see the right items, and the limit on additions holds, on a timeline whose query fails.
+- That the structure itself, after calls of a queue, holds what it began with and exactly the queue's items, and that `into_structure` gives it back as it was. The two halves of this are proved, as above, but no claim joins them.
 - How many additions the queues make, and how the time of all three grows. test/costs.stet runs 131,072 items through 42 patterns of calls, priorities and times. Memory use isn't tested.
-- Other types of time and priority, and use from another project. test/importer.sh runs the example above, and proves and builds a program that imports the package. test/library.sh proves a generic library that does.
+- Other types of time and priority, and use from another project. test/importer.sh runs the example above, and proves and builds a program that imports the package. test/library.sh proves a generic library that does. slow/ordered_types.sh proves an importer for each of 16 ordered types. The gate doesn't run it, so run it when you change a proof.
 
 ### What's checked at run time
 A NaN priority is checked for on every `push`, and panics. So does a priority queue's count of pushes, if it passes 2⁶³.
