@@ -228,6 +228,7 @@ proof fn earlier_times_come_first<Time: Ordered>(times: [Time], limit: Time) {
   require times.is_sorted()
   claim times.is_partitioned(time => time < limit)
 
+  // No proof in this project needs this step, but an importer's does if its times are `[F64; 2]`.
   prove every turn in 1..times.size {
     if times[turn] < limit { times[turn - 1] < limit }
   } by {
