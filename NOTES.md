@@ -1,20 +1,23 @@
 # Notes
 
 ## Open questions
-- Should "arbitrary" removal work live too? SPEC.md only names oldest-first and priority removal as live, so removing any item at any time needs a known timeline.
-- Is an item alive at the time that its life ends? Here it isn't, and it is at the time that its life begins.
-- Which priority leaves first? Here it's the lowest, so that a deadline can be a priority. Of equal ones, it's the oldest.
-- Should a query's failure be wrapped? Here it's passed on as it is, so a caller can't tell a refusal of their timeline from a `BadTimeline` that their query failed with. Wrapping would tell them apart, but change every caller's `catch`.
+None.
 
 ## Rules that must always hold
 1. Whenever I query my structure, it holds exactly the items that are alive then, on top of what it held when I handed it over.
 2. Only the latest addition is ever rolled back, and never one that I made myself.
 3. On a timeline, no item is added more than a logarithmic number of times in the number of questions.
 4. Every question gets its own answer, in the order that I listed them.
-5. A queue removes its oldest item, and a priority queue the one with the lowest priority. Neither loses or repeats any other.
+5. A queue pops its oldest item. A priority queue pops the one whose present priority is lowest, and the earliest pushed on a tie. No call loses or repeats another item, or alters its priority.
 6. After a timeline, my structure is as it was, even if my query failed.
+7. In the queue that gave it, a handle only ever reaches the item whose push gave it, and reaches nothing once that item has left.
 
 ## Other rules
+- Live removal of an arbitrary item is by its handle in a priority queue, with no promise of a logarithmic cost.
+- An item is alive at the time that its life begins, and isn't at the time that it ends.
+- A query's failure is passed on unwrapped.
+- An item counts as just pushed, and so is withdrawn with one rollback, until the next push, pop, change or withdrawal.
+- A change to the priority that an item already has doesn't lower it, so it's as cheap as a renewal.
 - Questions with the same time are asked in the order that they're listed.
 - A lifetime that ends when it starts is accepted. An item that no question would see is never added.
 - Items are never compared. One that's pushed twice, or has two overlapping lifetimes, is held twice.
