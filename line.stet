@@ -1,0 +1,195 @@
+part of rollback
+
+// An item's place in line. The lowest rank leaves first, and no two items have the same arrival.
+type Rank<Priority: Ordered + Owned> { priority: Priority, arrival: Int }
+  // It isn't NaN.
+  claim @priority == @priority
+
+fn Rank.is_before(self, other: Rank<Priority>) -> Bool {
+  claim result == not leaves_no_later(other, self)
+
+  @priority < other.priority or (@priority == other.priority and @arrival < other.arrival)
+}
+
+type Ranked<Priority: Ordered + Owned> {
+  rank: Rank<Priority>,
+  // The position of the lowest rank, among this entry and all that are beneath it.
+  lowest_at: Size,
+}
+
+data Waiting<Item: Owned, Priority: Ordered + Owned> { item: Item, rank: Rank<Priority> }
+
+// A priority queue's items with their ranks, in the order that they stand in the structure.
+type Line<S: Undoable + Owned, Priority: Ordered + Owned> { stack: UndoStack<S, Ranked<Priority>> }
+  claim knows_lowest_ranks(@stack.entries)
+
+fn Line.new(take structure: S) -> Line<S, Priority> { Line { stack: UndoStack.new(structure) } }
+
+fn Line.size(self) -> Size { @stack.entries.size }
+
+fn Line.push(edit self, take waiting: Waiting<S.Item, Priority>) {
+  claim identical(@items(), (old self).items() + [old waiting])
+
+  Waiting { item, rank } = take waiting
+  var lowest_at = @size()
+  if @stack.entries.last() is some(top) and lowest_rank(@stack.entries).is_before(rank) {
+    lowest_at = top.tag.lowest_at
+  }
+
+  @stack.push(item, Ranked { rank, lowest_at })
+}
+
+fn Line.pop(edit self) -> Waiting<S.Item, Priority> {
+  proved require @size() > 0
+  claim identical(@items() + [result], (old self).items())
+
+  Entry { item, tag } = @stack.pop()
+  Waiting { item, rank: take tag.rank }
+}
+
+// Takes off the items from `start` up, and returns them with the top one first.
+fn Line.lift_from(edit self, start: Size) -> List<Waiting<S.Item, Priority>> {
+  proved require start <= @size()
+  claim @size() == start and identical(@items() + result.reversed(), (old self).items())
+
+  var lifted = List<Waiting<S.Item, Priority>>()
+  while @size() > start {
+    invariant identical(@items() + lifted.reversed(), (old self).items())
+
+    lifted.push(@pop())
+  }
+
+  lifted
+}
+
+// Adds the items again, so that the first one is on top.
+fn Line.put_back(edit self, take lifted: List<Waiting<S.Item, Priority>>) {
+  spec all = (old self).items() + (old lifted).reversed()
+  claim identical(@items(), all)
+
+  while lifted.pop() is some(waiting) {
+    invariant identical(@items() + lifted.reversed(), all)
+
+    @push(waiting)
+  }
+}
+
+// Reorders the top of the stack, at least as far down as its lowest rank, so that the lower a rank
+// is, the nearer it is to the top.
+fn Line.sort_top(edit self) {
+  proved require @size() > 0
+  claim is_permutation(@items(), (old self).items())
+  claim @items().last() is some(top)
+    and every other in @items() { leaves_no_later(top.rank, other.rank) }
+
+  var lifted = @lift_from(where_to_sort_from(@stack.entries))
+  lifted.sort_with((a, b) => a.rank.is_before(b.rank))
+  @put_back(lifted)
+}
+
+fn lowest_rank<Item: Owned, Priority: Ordered + Owned>(
+  entries: [Entry<Item, Ranked<Priority>>],
+) -> read Rank<Priority> {
+  entries[entries[entries.size - 1].tag.lowest_at].tag.rank
+}
+
+// Chooses how much of the stack to sort. The depth doubles until half of the entries within it will
+// leave before any that's beneath it, so it always takes in the lowest rank.
+//
+// Sorting k entries then puts the next k / 2 to leave on top, and it takes k / 4 pushes or pops
+// before that depth is needed again. So each power of two costs a few additions a call, on average.
+fn where_to_sort_from<Item: Owned, Priority: Ordered + Owned>(
+  entries: [Entry<Item, Ranked<Priority>>],
+) -> Size {
+  proved require entries.size > 0 and knows_lowest_ranks(entries)
+  claim result <= entries[entries.size - 1].tag.lowest_at
+
+  // It takes the first power of two that's deep enough, or else the whole stack.
+  spec chosen = entries.size - result
+  claim result == 0 or (is_power_of_two(chosen) and is_deep_enough(entries, chosen))
+  claim every depth in 2..chosen {
+    not (is_power_of_two(depth) and is_deep_enough(entries, depth))
+  }
+
+  var depth = 2
+  while depth < entries.size {
+    invariant depth >= 2 and is_power_of_two(depth)
+
+    // No smaller power of two was deep enough.
+    invariant every less in 2..min(depth, entries.size) {
+      not (is_power_of_two(less) and is_deep_enough(entries, less))
+    }
+
+    start = entries.size - depth
+    lowest_beneath = lowest_rank(entries[..start])
+    leaving_first = entries[start..].count(entry => entry.tag.rank.is_before(lowest_beneath))
+    prove is_deep_enough(entries, depth) == (2 * leaving_first >= depth)
+    if 2 * leaving_first >= depth { return start }
+    proof no_power_between(depth)
+    depth *= 2
+  }
+
+  0
+}
+
+// The items from the bottom of the stack up.
+spec fn Line.items(self) -> [Waiting<S.Item, Priority>] {
+  @stack.entries.map(entry => Waiting { item: entry.item, rank: entry.tag.rank })
+}
+
+// It's opaque so that proofs go by the two laws below. If they look inside it, they get lost on a
+// priority that holds a list or an array.
+spec fn leaves_no_later<Priority: Ordered + Owned>(a: Rank<Priority>, b: Rank<Priority>) -> Bool {
+  opaque
+  if a.priority == b.priority { a.arrival <= b.arrival } else { a.priority < b.priority }
+}
+
+proof fn any_two_ranks_compare<Priority: Ordered + Owned>(a: Rank<Priority>, b: Rank<Priority>) {
+  about leaves_no_later(a, b)
+  claim leaves_no_later(a, b) or leaves_no_later(b, a)
+}
+
+proof fn ranks_are_transitive<Priority: Ordered + Owned>(
+  a: Rank<Priority>,
+  b: Rank<Priority>,
+  c: Rank<Priority>,
+) {
+  about leaves_no_later(a, b), leaves_no_later(b, c)
+  claim if leaves_no_later(a, b) and leaves_no_later(b, c) { leaves_no_later(a, c) }
+}
+
+// Whether half of the top `depth` entries leave before every entry that's beneath them.
+spec fn is_deep_enough<Item: Owned, Priority: Ordered + Owned>(
+  entries: [Entry<Item, Ranked<Priority>>],
+  depth: Int,
+) -> Bool {
+  if not 0 < depth <= entries.size { return false }
+  start = entries.size - depth
+  leaving_first = entries[start..].count(entry => {
+    every beneath in entries[..start] { not leaves_no_later(beneath.tag.rank, entry.tag.rank) }
+  })
+
+  2 * leaving_first >= depth
+}
+
+spec fn is_power_of_two(number: Int) -> Bool {
+  number == 1 or (number > 1 and number % 2 == 0 and is_power_of_two(number / 2))
+}
+
+proof fn no_power_between(power: Int) {
+  require is_power_of_two(power)
+  claim every number in power + 1..2 * power { not is_power_of_two(number) }
+
+  if power > 1 { no_power_between(power / 2) }
+}
+
+// Every entry's `lowest_at` is right.
+spec fn knows_lowest_ranks<Item: Owned, Priority: Ordered + Owned>(
+  entries: [Entry<Item, Ranked<Priority>>],
+) -> Bool {
+  every at, entry in entries {
+    entry.tag.lowest_at <= at and every other in 0..=at {
+      leaves_no_later(entries[entry.tag.lowest_at].tag.rank, entries[other].tag.rank)
+    }
+  }
+}
