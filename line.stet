@@ -17,20 +17,42 @@ type Ranked<Priority: Ordered + Owned> {
   lowest_at: Size,
 }
 
-data Waiting<Item: Owned, Priority: Ordered + Owned> { item: Item, rank: Rank<Priority> }
+data Waiting<Item: Owned, Priority: Ordered + Owned> {
+  item: Item,
+  rank: Rank<Priority>,
+  slot: Size,
+}
 
 // A priority queue's items with their ranks, in the order that they stand in the structure.
-type Line<S: Undoable + Owned, Priority: Ordered + Owned> { stack: UndoStack<S, Ranked<Priority>> }
+type Line<S: Undoable + Owned, Priority: Ordered + Owned> {
+  stack: UndoStack<S, Ranked<Priority>>,
+  slots: Slots,
+}
   claim knows_lowest_ranks(@stack.entries)
 
-fn Line.new(take structure: S) -> Line<S, Priority> { Line { stack: UndoStack.new(structure) } }
+fn Line.new(take structure: S) -> Line<S, Priority> {
+  Line { stack: UndoStack.new(structure), slots: Slots.new() }
+}
 
 fn Line.size(self) -> Size { @stack.entries.size }
 
-fn Line.push(edit self, take waiting: Waiting<S.Item, Priority>) {
-  claim identical(@items(), (old self).items() + [old waiting])
+// Returns the position of a handle's item, if that's still here.
+fn Line.find(self, handle: Handle) -> Size? {
+  claim if result is some(at) { at < @size() }
+  claim every at, waiting in @items() { (waiting.handle() == handle) == (result == at) }
 
-  Waiting { item, rank } = take waiting
+  at = @slots.position_of(handle.slot)
+  entry = try @stack.entries.get(at)
+  if entry.tag.rank.arrival == handle.arrival { at } else { none }
+}
+
+// The slot that the next item to be pushed will have.
+fn Line.next_slot(self) -> Size { @slots.slot_at(@size()) }
+
+fn Line.push(edit self, take item: S.Item, take rank: Rank<Priority>) {
+  spec pushed = Waiting { item: old item, rank: old rank, slot: (old self).next_slot() }
+  claim identical(@items(), (old self).items() + [pushed])
+
   var lowest_at = @size()
   if @stack.entries.last() is some(top) and lowest_rank(@stack.entries).is_before(rank) {
     lowest_at = top.tag.lowest_at
@@ -44,7 +66,7 @@ fn Line.pop(edit self) -> Waiting<S.Item, Priority> {
   claim identical(@items() + [result], (old self).items())
 
   Entry { item, tag } = @stack.pop()
-  Waiting { item, rank: take tag.rank }
+  Waiting { item, rank: take tag.rank, slot: @next_slot() }
 }
 
 // Takes off the items from `start` up, and returns them with the top one first.
@@ -53,6 +75,7 @@ fn Line.lift_from(edit self, start: Size) -> List<Waiting<S.Item, Priority>> {
   claim @size() == start and identical(@items() + result.reversed(), (old self).items())
 
   var lifted = List<Waiting<S.Item, Priority>>()
+  lifted.reserve(@size() - start)
   while @size() > start {
     invariant identical(@items() + lifted.reversed(), (old self).items())
 
@@ -62,15 +85,19 @@ fn Line.lift_from(edit self, start: Size) -> List<Waiting<S.Item, Priority>> {
   lifted
 }
 
-// Adds the items again, so that the first one is on top.
+// Adds the items again, so that the first one is on top. Their slots must be in place.
 fn Line.put_back(edit self, take lifted: List<Waiting<S.Item, Priority>>) {
+  proved require every depth, waiting in lifted {
+    waiting.slot == @slots.slot_at(@size() + lifted.size - 1 - depth)
+  }
+
   spec all = (old self).items() + (old lifted).reversed()
   claim identical(@items(), all)
 
   while lifted.pop() is some(waiting) {
     invariant identical(@items() + lifted.reversed(), all)
 
-    @push(waiting)
+    @push(take waiting.item, take waiting.rank)
   }
 }
 
@@ -84,6 +111,7 @@ fn Line.sort_top(edit self) {
 
   var lifted = @lift_from(where_to_sort_from(@stack.entries))
   lifted.sort_with((a, b) => a.rank.is_before(b.rank))
+  @slots.reorder(@size(), lifted, waiting => waiting.slot)
   @put_back(lifted)
 }
 
@@ -134,8 +162,13 @@ fn where_to_sort_from<Item: Owned, Priority: Ordered + Owned>(
 
 // The items from the bottom of the stack up.
 spec fn Line.items(self) -> [Waiting<S.Item, Priority>] {
-  @stack.entries.map(entry => Waiting { item: entry.item, rank: entry.tag.rank })
+  range_list(0, @size()).map(at => {
+    entry = @stack.entries[at]
+    Waiting { item: entry.item, rank: entry.tag.rank, slot: @slots.slot_at(at) }
+  })
 }
+
+spec fn Waiting.handle(self) -> Handle { Handle { slot: @slot, arrival: @rank.arrival } }
 
 // It's opaque so that proofs go by the two laws below. If they look inside it, they get lost on a
 // priority that holds a list or an array.

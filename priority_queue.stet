@@ -1,5 +1,15 @@
 part of rollback
 
+// Names one push on a priority queue, and is dead for good once that item has left. Use it only
+// with the queue that gave it, since another may take it for one of its own.
+pub type Handle {
+  slot: Size,
+  // Slots are used again, so this tells the item from a later one.
+  arrival: Int,
+}
+
+Handle is Equal
+
 // Keeps a structure up to date as items arrive, and leave lowest priority first. Items with equal
 // priorities leave oldest first.
 pub type PriorityQueue<S: Undoable + Owned, Priority: Ordered + Owned = Int> {
@@ -47,16 +57,36 @@ pub fn PriorityQueue.lowest_priority(self) -> read Priority? {
   @line.stack.entries[top.tag.lowest_at].tag.rank.priority
 }
 
-// Adds an item, with one addition to the structure.
-pub fn PriorityQueue.push(edit self, take item: S.Item, take priority: Priority) {
+// Returns an item's present priority in constant time, or none if the item has left.
+pub fn PriorityQueue.priority_of(self, handle: Handle) -> read Priority? {
+  claim (result is not none) == @is_waiting(handle)
+  claim if result is some(priority) {
+    every waiting in @items() {
+      if waiting.handle() == handle { identical(waiting.rank.priority, priority) }
+    }
+  }
+
+  @line.stack.entries[try @line.find(handle)].tag.rank.priority
+}
+
+// Adds an item, with one addition to the structure, and returns a handle to it.
+pub fn PriorityQueue.push(
+  edit self,
+  take item: S.Item,
+  take priority: Priority,
+) -> ignorable Handle {
   // A NaN has no place in the order, and would make other items leave out of turn.
   require priority == priority
 
   spec rank = Rank { priority: old priority, arrival: old @next_arrival }
-  claim identical(@items(), (old self).items() + [Waiting { item: old item, rank }])
+  spec pushed = Waiting { item: old item, rank, slot: result.slot }
+  claim identical(@items(), (old self).items() + [pushed])
+  claim result == pushed.handle() and not (old self).is_waiting(result)
 
-  @line.push(Waiting { item, rank: Rank { priority, arrival: @next_arrival } })
+  handle = Handle { slot: @line.next_slot(), arrival: @next_arrival }
+  @line.push(item, Rank { priority, arrival: handle.arrival })
   @next_arrival += 1
+  handle
 }
 
 // Removes the item with the lowest priority and returns it, or returns none if the queue is empty.
@@ -83,6 +113,10 @@ pub fn PriorityQueue.into_structure(take self) -> S { (take @line.stack).into_st
 // The queue's items with their ranks, in no particular order. It's for claims, and is never
 // compiled.
 spec fn PriorityQueue.items(self) -> [Waiting<S.Item, Priority>] { @line.items() }
+
+spec fn PriorityQueue.is_waiting(self, handle: Handle) -> Bool {
+  any waiting in @items() { waiting.handle() == handle }
+}
 
 // The additions that stand in a priority queue's structure are exactly the queue's items.
 pub proof fn PriorityQueue.holds_its_items(self) {

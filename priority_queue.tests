@@ -45,6 +45,23 @@ test "a priority queue leaves alone what the structure already held" {
   expect queue.into_structure().items == [9, 8]
 }
 
+test "a handle follows its item as that's added again, and dies when it's popped" {
+  var queue = PriorityQueue<Recorder>.new(Recorder {}), items = Map<Handle, Int>()
+  for round in 0..3 {
+    for step in 0..20 {
+      item = 20 * round + (7 * step) % 20
+      items[queue.push(item, priority: 10 * item)] = item
+    }
+
+    expect items.size == 20 * (round + 1)
+    while queue.pop() is some(popped) {
+      for handle, item in items {
+        expect queue.priority_of(handle) == if item > popped { 10 * item } else { none }
+      }
+    }
+  }
+}
+
 type SmallNumber = Int where 0 <= it <= 9
 data Round { priorities: List<SmallNumber>, pops: SmallNumber }
 data ModelItem { item: Int, priority: Int }

@@ -8,6 +8,7 @@ part timeline, queue, priority_queue, line, proofs/timeline
 import ./ledger { Ledger }
 import ./schedule
 import ./sheet { Sheet, is_answer }
+import ./slots { Slots }
 import ./undo_stack { Entry, UndoStack }
 import ./witness { Additions, NoWitness, Witness }
 
