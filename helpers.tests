@@ -1,7 +1,7 @@
 import ./rollback { Undoable }
 
 // A structure that remembers what's done to it.
-pub data Recorder { items: List<Int> = [], times_added: Map<Int, Int> = Map() }
+pub data Recorder { items: List<Int> = [], times_added: Map<Int, Int> = Map(), rollbacks: Int = 0 }
 
 pub Recorder is Undoable {
   fn add(edit self, item: Int) {
@@ -11,6 +11,7 @@ pub Recorder is Undoable {
 
   fn roll_back(edit self) {
     _ = @items.pop() else panic("there was nothing to roll back")
+    @rollbacks += 1
   }
 }
 

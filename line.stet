@@ -101,6 +101,21 @@ fn Line.put_back(edit self, take lifted: List<Waiting<S.Item, Priority>>) {
   }
 }
 
+// Takes out one item, and adds those that were above it again, in the same order.
+fn Line.remove(edit self, at: Size) -> Waiting<S.Item, Priority> {
+  proved require at < @size()
+  claim identical(result, (old self).items()[at])
+  claim identical(@items(), (old self).items().without(at))
+  claim @next_slot() == result.slot
+
+  var lifted = @lift_from(at)
+  lifted.rotate_right(1)
+  @slots.reorder(at, lifted, waiting => waiting.slot)
+  leaving = lifted.remove(0)
+  @put_back(lifted)
+  leaving
+}
+
 // Reorders the top of the stack, at least as far down as its lowest rank, so that the lower a rank
 // is, the nearer it is to the top.
 fn Line.sort_top(edit self) {

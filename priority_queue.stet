@@ -107,6 +107,22 @@ pub fn PriorityQueue.pop(edit self) -> ignorable S.Item? {
   @line.pop().item
 }
 
+// Removes a handle's item and returns it, or returns none if it has already left. This may redo
+// every addition, each time. But an item that was just pushed only takes one rollback.
+pub fn PriorityQueue.withdraw(edit self, handle: Handle) -> ignorable S.Item? {
+  claim (result is not none) == (old self).is_waiting(handle)
+  claim if result is none { identical(self, old self) }
+  claim if result is some(item) {
+    any left in (old self).items() {
+      left.handle() == handle
+        and identical(left.item, item)
+        and is_permutation(@items() + [left], (old self).items())
+    }
+  }
+
+  @line.remove(try @line.find(handle)).item
+}
+
 // Removes every item, and returns the structure as it was given.
 pub fn PriorityQueue.into_structure(take self) -> S { (take @line.stack).into_structure() }
 

@@ -62,6 +62,47 @@ test "a handle follows its item as that's added again, and dies when it's popped
   }
 }
 
+fn pop_all(edit queue: PriorityQueue<Recorder>) -> List<Int> {
+  var popped = List<Int>()
+  while queue.pop() is some(item) { popped.push(item) }
+  popped
+}
+
+test "a withdrawn item leaves the queue and the structure at once" {
+  var bids = PriorityQueue<Recorder>.new(Recorder {})
+  bids.push(40, priority: 30)
+  highest = bids.push(90, priority: 10)
+  bids.push(70, priority: 20)
+  expect bids.withdraw(highest) == 90
+  expect bids.structure().items.max() == 70 and bids.size() == 2 and bids.lowest_priority() == 20
+  expect bids.withdraw(highest) is none and bids.priority_of(highest) is none
+  expect pop_all(edit bids) == [70, 40]
+}
+
+test "a handle names one push, and stays dead when the queue fills again" {
+  var queue = PriorityQueue<Recorder>.new(Recorder {})
+  first = queue.push(7, priority: 1)
+  second = queue.push(7, priority: 2)
+  expect first != second and queue.withdraw(second) == 7
+  expect queue.structure().items == [7] and queue.lowest_priority() == 1
+  expect queue.pop() == 7
+  newer = [queue.push(8, priority: 1), queue.push(9, priority: 2)]
+  for dead in [first, second] {
+    expect not newer.has(dead)
+    expect queue.priority_of(dead) is none and queue.withdraw(dead) is none
+  }
+
+  expect pop_all(edit queue) == [8, 9]
+}
+
+test "withdrawing the item that was just pushed takes one rollback and no addition" {
+  var queue = PriorityQueue<Recorder>.new(Recorder {})
+  for item in 0..10 { queue.push(item, priority: item) }
+  handle = queue.push(99, priority: each(-1, 0, 5, 10))
+  expect queue.withdraw(handle) == 99
+  expect queue.structure().total_additions() == 11 and queue.structure().rollbacks == 1
+}
+
 type SmallNumber = Int where 0 <= it <= 9
 data Round { priorities: List<SmallNumber>, pops: SmallNumber }
 data ModelItem { item: Int, priority: Int }
