@@ -107,6 +107,32 @@ pub fn PriorityQueue.pop(edit self) -> ignorable S.Item? {
   @line.pop().item
 }
 
+// Gives an item a new priority, and returns whether it was still waiting. It keeps its handle and
+// its age.
+pub fn PriorityQueue.change_priority(
+  edit self,
+  handle: Handle,
+  take priority: Priority,
+) -> ignorable Bool {
+  // A NaN is refused, as it is by `push`.
+  require priority == priority
+
+  spec rank = Rank { priority: old priority, arrival: handle.arrival }
+  claim result == (old self).is_waiting(handle)
+  claim if not result { identical(self, old self) }
+  claim if result {
+    any was in (old self).items() {
+      was.handle() == handle
+        and is_permutation(@items() + [was], (old self).items() + [Waiting { ..was, rank }])
+    }
+  }
+
+  at = @line.find(handle) else return false
+  Waiting { item, .. } = @line.remove(at)
+  @line.push(item, Rank { priority, arrival: handle.arrival })
+  true
+}
+
 // Removes a handle's item and returns it, or returns none if it has already left. This may redo
 // every addition, each time. But an item that was just pushed only takes one rollback.
 pub fn PriorityQueue.withdraw(edit self, handle: Handle) -> ignorable S.Item? {

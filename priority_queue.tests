@@ -76,6 +76,7 @@ test "a withdrawn item leaves the queue and the structure at once" {
   expect bids.withdraw(highest) == 90
   expect bids.structure().items.max() == 70 and bids.size() == 2 and bids.lowest_priority() == 20
   expect bids.withdraw(highest) is none and bids.priority_of(highest) is none
+  expect not bids.change_priority(highest, 1)
   expect pop_all(edit bids) == [70, 40]
 }
 
@@ -90,6 +91,7 @@ test "a handle names one push, and stays dead when the queue fills again" {
   for dead in [first, second] {
     expect not newer.has(dead)
     expect queue.priority_of(dead) is none and queue.withdraw(dead) is none
+    expect not queue.change_priority(dead, 5)
   }
 
   expect pop_all(edit queue) == [8, 9]
@@ -101,6 +103,57 @@ test "withdrawing the item that was just pushed takes one rollback and no additi
   handle = queue.push(99, priority: each(-1, 0, 5, 10))
   expect queue.withdraw(handle) == 99
   expect queue.structure().total_additions() == 11 and queue.structure().rollbacks == 1
+}
+
+test "a renewed item stays in the structure, and leaves at its new priority" {
+  var bids = PriorityQueue<Recorder>.new(Recorder {})
+  bids.push(40, priority: 30)
+  highest = bids.push(90, priority: 10)
+  bids.push(70, priority: 20)
+  expect bids.change_priority(highest, 25)
+  expect bids.priority_of(highest) == 25 and bids.lowest_priority() == 20
+  expect bids.size() == 3 and bids.structure().items.max() == 90
+  expect pop_all(edit bids) == [70, 90, 40]
+}
+
+test "an item keeps its age when its priority changes" {
+  var queue = PriorityQueue<Recorder>.new(Recorder {})
+  first = queue.push(1, priority: 1)
+  second = queue.push(2, priority: 5)
+  third = queue.push(3, priority: 9)
+  queue.change_priority(third, 5)
+  queue.change_priority(second, 7)
+  queue.change_priority(second, 5)
+  queue.change_priority(first, 5)
+  queue.push(4, priority: 5)
+  expect pop_all(edit queue) == [1, 2, 3, 4]
+}
+
+test "changes and withdrawals leave alone what the structure already held" {
+  var queue = PriorityQueue<Recorder>.new(Recorder { items: [100] })
+  first = queue.push(1, priority: 10)
+  second = queue.push(2, priority: 20)
+  third = queue.push(3, priority: 30)
+  expect queue.change_priority(first, 40) and queue.lowest_priority() == 20
+  expect queue.change_priority(first, 15) and queue.lowest_priority() == 15
+  expect queue.change_priority(third, 5) and queue.withdraw(second) == 2
+  expect queue.structure().items[0] == 100 and queue.structure().items.sorted() == [1, 3, 100]
+  expect queue.pop() == 3
+  expect queue.into_structure().items == [100]
+}
+
+fn change_one(priority: F64, is_popped_first: Bool) {
+  var queue = PriorityQueue<Recorder, F64>.new(Recorder {})
+  handle = queue.push(1, 0.5)
+  if is_popped_first { queue.pop() }
+  queue.change_priority(handle, priority)
+}
+
+test "a change to NaN panics, even if the item has left" {
+  is_popped_first = each(false, true)
+  sim.allow_panics(1)
+  expect tasks.isolated(() => change_one(0.0, is_popped_first)) succeeds
+  expect tasks.isolated(() => change_one(0.0 / 0.0, is_popped_first)) fails tasks.StopReport { .. }
 }
 
 type SmallNumber = Int where 0 <= it <= 9
@@ -140,6 +193,106 @@ test "a priority queue gives its structure back after any calls" (
   }
 
   expect queue.into_structure().items == own
+}
+
+// A call's first number picks one of the latest handles, whether or not its item has left.
+type Pick = Int where 0 <= it <= 30
+
+type Call =
+  | push(List<SmallNumber>)
+  | pop
+  | change(Pick, SmallNumber)
+  | raise(Pick, SmallNumber)
+  | withdraw(Pick)
+
+// Makes the calls on a queue and on a plain list, and compares them after each. The items are
+// numbered in the order of their pushes, and the list has the priority of each that's waiting.
+fn follow_calls(edit queue: PriorityQueue<Recorder>, calls: [Call]) -> List<Handle> {
+  own = copy queue.structure().items
+  var handles = List<Handle>(), model = List<Int?>()
+  for call in calls {
+    if handles.is_empty() and call is not :push(_) { continue }
+    match call {
+      :push(priorities) => for priority in priorities {
+        handle = queue.push(model.size, priority)
+        expect not handles.has(handle)
+        handles.push(handle)
+        model.push(priority)
+      }
+      :pop => {
+        leaving = waiting_in(model).min_by(waiting => (waiting.priority, waiting.item))?.item
+        expect queue.pop() == leaving
+        if leaving is some(item) { model[item] = none }
+      }
+      :change(pick, amount) | :raise(pick, amount) => {
+        item = model.size - 1 - pick % model.size
+        priority = amount + if call is :raise(_, _) { model[item] else 0 } else { 0 }
+        expect queue.change_priority(handles[item], priority) == (model[item] is not none)
+        if model[item] is not none { model[item] = priority }
+      }
+      :withdraw(pick) => {
+        item = model.size - 1 - pick % model.size
+        expect queue.withdraw(handles[item]) == model[item].map(_ => item)
+        model[item] = none
+      }
+    }
+
+    expected = waiting_in(model)
+    held = queue.structure().items
+    expect handles.map(handle => queue.priority_of(handle).map(priority => Int(priority))) == model
+    expect queue.lowest_priority() == expected.map(waiting => waiting.priority).min()
+    expect queue.size() == expected.size
+    expect held.starts_with(own)
+      and held[own.size..].sorted() == expected.map(waiting => waiting.item)
+  }
+
+  handles
+}
+
+fn waiting_in(model: [Int?]) -> List<ModelItem> {
+  var waiting = List<ModelItem>()
+  for item, entry in model {
+    if entry is some(priority) { waiting.push(ModelItem { item, priority }) }
+  }
+
+  waiting
+}
+
+test "calls with handles agree with a plain list" (own: List<Int>, calls: List<Call>) {
+  var queue = PriorityQueue<Recorder>.new(Recorder { items: own })
+  _ = follow_calls(edit queue, calls)
+  expect queue.into_structure().items == own
+}
+
+test "so does a long run that's mostly renewals" (seed: u64) {
+  var queue = PriorityQueue<Recorder>.new(Recorder {}), rng = random.new(seed)
+  calls = List<Call>.filled_by(300, _ => {
+    match rng.below(12) {
+      0 | 1 => :push([rng.below(10), rng.below(10)])
+      2 | 3 => :pop
+      4 => :withdraw(rng.below(31))
+      5 => :change(rng.below(31), rng.below(10))
+      else => :raise(rng.below(31), rng.below(4))
+    }
+  })
+
+  _ = follow_calls(edit queue, calls)
+}
+
+test "another queue's handle is dead or names a waiting item, and never panics" (
+  theirs: List<Call>,
+  ours: List<Call>,
+) {
+  var other = PriorityQueue<Recorder>.new(Recorder {})
+  var queue = PriorityQueue<Recorder>.new(Recorder {})
+  _ = follow_calls(edit queue, ours)
+  for handle in follow_calls(edit other, theirs) {
+    size = queue.size()
+    is_waiting = queue.priority_of(handle) is not none
+    expect queue.change_priority(handle, 5) == is_waiting
+    expect (queue.withdraw(handle) is not none) == is_waiting
+    expect queue.structure().items.size == queue.size() == size - Int(is_waiting)
+  }
 }
 
 type Pattern = rising | falling | equal | scattered | deadlines | zigzag
