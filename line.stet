@@ -12,6 +12,7 @@ fn Rank.is_before(self, other: Rank<Priority>) -> Bool {
 }
 
 type Ranked<Priority: Ordered + Owned> {
+  // The rank that the item had when it was last added. It may have been raised since.
   rank: Rank<Priority>,
   // The position of the lowest rank, among this entry and all that are beneath it.
   lowest_at: Size,
@@ -24,17 +25,40 @@ data Waiting<Item: Owned, Priority: Ordered + Owned> {
 }
 
 // A priority queue's items with their ranks, in the order that they stand in the structure.
+//
+// Raising a rank doesn't move its item. The stack goes on using the old rank, which can only make
+// the item seem due too soon, and the item takes its new one when it's next lifted off.
 type Line<S: Undoable + Owned, Priority: Ordered + Owned> {
   stack: UndoStack<S, Ranked<Priority>>,
   slots: Slots,
+  // The ranks that have been raised, by position. It may stop short of the stack's top, so it's
+  // empty if no priority ever changes.
+  raised: List<Rank<Priority>?>,
 }
   claim knows_lowest_ranks(@stack.entries)
+  claim @raised.size <= @stack.entries.size
+  claim every at, raised in @raised {
+    if raised is some(rank) { leaves_no_later(@stack.entries[at].tag.rank, rank) }
+  }
 
 fn Line.new(take structure: S) -> Line<S, Priority> {
-  Line { stack: UndoStack.new(structure), slots: Slots.new() }
+  Line { stack: UndoStack.new(structure), slots: Slots.new(), raised: [] }
 }
 
 fn Line.size(self) -> Size { @stack.entries.size }
+
+// The present rank of the item at a position.
+fn Line.rank_at(self, at: Size) -> read Rank<Priority> {
+  if at < @raised.size and @raised[at] is some(rank) { rank } else { @stack.entries[at].tag.rank }
+}
+
+// The position of the item that the stack takes to be due first.
+fn Line.lowest_at(self) -> Size { @stack.entries[@size() - 1].tag.lowest_at }
+
+// Whether that item really is due first, because its rank hasn't been raised.
+fn Line.is_settled(self) -> Bool {
+  @raised.is_empty() or @lowest_at() >= @raised.size or @raised[@lowest_at()] is none
+}
 
 // Returns the position of a handle's item, if that's still here.
 fn Line.find(self, handle: Handle) -> Size? {
@@ -66,7 +90,9 @@ fn Line.pop(edit self) -> Waiting<S.Item, Priority> {
   claim identical(@items() + [result], (old self).items())
 
   Entry { item, tag } = @stack.pop()
-  Waiting { item, rank: take tag.rank, slot: @next_slot() }
+  var rank = take tag.rank
+  if @raised.size > @size() and @raised.pop() is some(some(raised)) { rank = raised }
+  Waiting { item, rank, slot: @next_slot() }
 }
 
 // Takes off the items from `start` up, and returns them with the top one first.
@@ -116,13 +142,50 @@ fn Line.remove(edit self, at: Size) -> Waiting<S.Item, Priority> {
   leaving
 }
 
+fn Line.set_rank(edit self, at: Size, take rank: Rank<Priority>) {
+  proved require at < @size()
+  spec changed = Waiting { ..(old self).items()[at], rank: old rank }
+  claim identical(@items(), (old self).items().with_item_at(at, changed))
+    or identical(@items(), (old self).items().without(at) + [changed])
+
+  if rank.is_before(@stack.entries[at].tag.rank) {
+    Waiting { item, .. } = @remove(at)
+    @push(item, rank)
+  } else {
+    while @raised.size <= at { @raised.push(none) }
+    @raised[at] = rank
+  }
+}
+
+// Adds items again with their present ranks, until the one that seems due first really is.
+//
+// To the stack, an item that takes its new rank is like a pop and a push, so `where_to_sort_from`
+// keeps the average cost logarithmic. And each sort here is at least twice as deep as the one
+// before, or else takes in everything, so one call adds at most three times the stack's size.
+fn Line.settle(edit self) {
+  claim @is_settled() and is_permutation(@items(), (old self).items())
+
+  while not @is_settled() {
+    decreases @raised.size
+
+    if @lowest_at() == @size() - 1 {
+      Waiting { item, rank, .. } = @pop()
+      @push(item, rank)
+    } else {
+      @sort_top()
+    }
+  }
+}
+
 // Reorders the top of the stack, at least as far down as its lowest rank, so that the lower a rank
 // is, the nearer it is to the top.
 fn Line.sort_top(edit self) {
   proved require @size() > 0
   claim is_permutation(@items(), (old self).items())
-  claim @items().last() is some(top)
-    and every other in @items() { leaves_no_later(top.rank, other.rank) }
+  claim if (old self).is_settled() {
+    @items().last() is some(top)
+      and every other in @items() { leaves_no_later(top.rank, other.rank) }
+  }
 
   var lifted = @lift_from(where_to_sort_from(@stack.entries))
   lifted.sort_with((a, b) => a.rank.is_before(b.rank))
@@ -178,8 +241,7 @@ fn where_to_sort_from<Item: Owned, Priority: Ordered + Owned>(
 // The items from the bottom of the stack up.
 spec fn Line.items(self) -> [Waiting<S.Item, Priority>] {
   range_list(0, @size()).map(at => {
-    entry = @stack.entries[at]
-    Waiting { item: entry.item, rank: entry.tag.rank, slot: @slots.slot_at(at) }
+    Waiting { item: @stack.entries[at].item, rank: @rank_at(at), slot: @slots.slot_at(at) }
   })
 }
 

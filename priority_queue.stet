@@ -16,6 +16,7 @@ pub type PriorityQueue<S: Undoable + Owned, Priority: Ordered + Owned = Int> {
   line: Line<S, Priority>,
   next_arrival: Int,
 }
+  claim @line.is_settled()
   // The next item will count as newer than all that are here.
   claim every waiting in @line.items() { waiting.rank.arrival < @next_arrival }
 
@@ -53,8 +54,8 @@ pub fn PriorityQueue.lowest_priority(self) -> read Priority? {
       and @items().all(waiting => lowest <= waiting.rank.priority)
   }
 
-  top = try @line.stack.entries.last()
-  @line.stack.entries[top.tag.lowest_at].tag.rank.priority
+  if @is_empty() { return none }
+  lowest_rank(@line.stack.entries).priority
 }
 
 // Returns an item's present priority in constant time, or none if the item has left.
@@ -66,7 +67,7 @@ pub fn PriorityQueue.priority_of(self, handle: Handle) -> read Priority? {
     }
   }
 
-  @line.stack.entries[try @line.find(handle)].tag.rank.priority
+  @line.rank_at(try @line.find(handle)).priority
 }
 
 // Adds an item, with one addition to the structure, and returns a handle to it.
@@ -102,13 +103,16 @@ pub fn PriorityQueue.pop(edit self) -> ignorable S.Item? {
     }
   }
 
-  top = try @line.stack.entries.last()
-  if top.tag.lowest_at != @size() - 1 { @line.sort_top() }
-  @line.pop().item
+  if @is_empty() { return none }
+  if @line.lowest_at() != @size() - 1 { @line.sort_top() }
+  Waiting { item, .. } = @line.pop()
+  @line.settle()
+  item
 }
 
 // Gives an item a new priority, and returns whether it was still waiting. It keeps its handle and
-// its age.
+// its age. On average this costs no more than a pop and a push, unless it lowers the priority.
+// That may redo every addition, each time.
 pub fn PriorityQueue.change_priority(
   edit self,
   handle: Handle,
@@ -128,8 +132,8 @@ pub fn PriorityQueue.change_priority(
   }
 
   at = @line.find(handle) else return false
-  Waiting { item, .. } = @line.remove(at)
-  @line.push(item, Rank { priority, arrival: handle.arrival })
+  @line.set_rank(at, Rank { priority, arrival: handle.arrival })
+  @line.settle()
   true
 }
 
@@ -146,7 +150,9 @@ pub fn PriorityQueue.withdraw(edit self, handle: Handle) -> ignorable S.Item? {
     }
   }
 
-  @line.remove(try @line.find(handle)).item
+  Waiting { item, .. } = @line.remove(try @line.find(handle))
+  @line.settle()
+  item
 }
 
 // Removes every item, and returns the structure as it was given.

@@ -99,10 +99,13 @@ test "a handle names one push, and stays dead when the queue fills again" {
 
 test "withdrawing the item that was just pushed takes one rollback and no addition" {
   var queue = PriorityQueue<Recorder>.new(Recorder {})
-  for item in 0..10 { queue.push(item, priority: item) }
-  handle = queue.push(99, priority: each(-1, 0, 5, 10))
+  handles = List.filled_by(10, item => queue.push(item, priority: item))
+  for item in each(0, 1, 10)..10 { queue.change_priority(handles[item], 20 + item) }
+  before = copy queue.structure()
+  handle = queue.push(99, priority: each(-1, 0, 5, 10, 25, 99))
   expect queue.withdraw(handle) == 99
-  expect queue.structure().total_additions() == 11 and queue.structure().rollbacks == 1
+  expect queue.structure().total_additions() == before.total_additions() + 1
+  expect queue.structure().rollbacks == before.rollbacks + 1
 }
 
 test "a renewed item stays in the structure, and leaves at its new priority" {
@@ -318,4 +321,38 @@ test "a priority queue makes a logarithmic number of additions, on average" {
 
   while not queue.is_empty() { queue.pop() }
   expect queue.structure().total_additions() <= 2 * size.bit_width() * pushes
+}
+
+test "renewing the item that's due makes a logarithmic number of additions, on average" {
+  size = 500
+  var queue = PriorityQueue<Recorder>.new(Recorder {})
+  handles = List.filled_by(size, item => queue.push(item, priority: item))
+  for turn in 0..4 * size {
+    queue.change_priority(handles[turn % size], size + turn)
+    expect queue.lowest_priority() == turn + 1
+  }
+
+  expect queue.structure().total_additions() <= 2 * size.bit_width() * 5 * size
+}
+
+test "renewals don't pile up to make one withdrawal cost more than a few times the size" {
+  size = 1000
+  var queue = PriorityQueue<Recorder>.new(Recorder {})
+  handles = List.filled_by(size, item => queue.push(item, priority: -item))
+  for item in 0..size - 1 { queue.change_priority(handles[item], item) }
+  before = queue.structure().total_additions()
+  expect queue.withdraw(handles[size - 1]) == size - 1 and queue.lowest_priority() == 0
+  expect queue.structure().total_additions() - before <= 3 * size
+}
+
+test "a steady turnover and many renewals need no more memory" {
+  var queue = PriorityQueue<Recorder>.new(Recorder {})
+  lasting = queue.push(0, priority: 100)
+  for time in 0..500 {
+    queue.push(1, priority: time)
+    passing = queue.push(2, priority: time)
+    expect queue.change_priority(lasting, time + 100) and queue.change_priority(passing, time + 5)
+    expect queue.pop() == 1 and queue.withdraw(passing) == 2
+    expect passing.slot < 3 and queue.line.raised.size <= 3
+  }
 }

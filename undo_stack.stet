@@ -30,7 +30,7 @@ pub fn UndoStack.pop(edit self) -> Entry<S.Item, Tag> {
   claim identical(@entries + [result], old @entries)
 
   @structure.roll_back()
-  @entries.remove(@entries.size - 1)
+  @entries.pop() else never  // This is quicker than `remove`.
 }
 
 // Rolls back every entry, and returns the structure as it was given.
