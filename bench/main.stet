@@ -69,6 +69,19 @@ fn time_priority_queue(name: Str, priority_of: fn(Int) -> Int) {
   report("priority queue, {name}", started, queue.structure())
 }
 
+// Makes as many pushes and renewals together as the others make pushes.
+fn time_renewals(name: Str, stride: Int) {
+  started = Clock.monotonic()
+  var queue = PriorityQueue<Totals>.new(Totals {})
+  handles = List.filled_by(item_count / 4, item => queue.push(item, priority: item))
+  for turn in handles.size..item_count {
+    queue.change_priority(handles[stride * turn % handles.size], turn)
+  }
+
+  while not queue.is_empty() { queue.pop() }
+  report("priority queue, {name}", started, queue.structure())
+}
+
 fn main() {
   var rng = random.new(2)
   time_timeline()
@@ -76,4 +89,6 @@ fn main() {
   time_priority_queue("rising", item => item)
   time_priority_queue("random", _ => rng.below(item_count))
   time_priority_queue("deadlines", item => item + rng.below(item_count / 2))
+  time_renewals("renewed when due", stride: 1)
+  time_renewals("renewed out of turn", stride: 7919)
 }
