@@ -38,7 +38,10 @@ type Line<S: Undoable + Owned, Priority: Ordered + Owned> {
   claim knows_lowest_ranks(@stack.entries)
   claim @raised.size <= @stack.entries.size
   claim every at, raised in @raised {
-    if raised is some(rank) { leaves_no_later(@stack.entries[at].tag.rank, rank) }
+    if raised is some(rank) {
+      rank.arrival == @stack.entries[at].tag.rank.arrival
+        and leaves_no_later(@stack.entries[at].tag.rank, rank)
+    }
   }
 
 fn Line.new(take structure: S) -> Line<S, Priority> {
@@ -49,6 +52,8 @@ fn Line.size(self) -> Size { @stack.entries.size }
 
 // The present rank of the item at a position.
 fn Line.rank_at(self, at: Size) -> read Rank<Priority> {
+  require at < @size()
+
   if at < @raised.size and @raised[at] is some(rank) { rank } else { @stack.entries[at].tag.rank }
 }
 
@@ -91,7 +96,7 @@ fn Line.pop(edit self) -> Waiting<S.Item, Priority> {
 
   Entry { item, tag } = @stack.pop()
   var rank = take tag.rank
-  if @raised.size > @size() and @raised.pop() is some(some(raised)) { rank = raised }
+  if @raised.size > @stack.entries.size and @raised.pop() is some(some(raised)) { rank = raised }
   Waiting { item, rank, slot: @next_slot() }
 }
 
@@ -99,6 +104,7 @@ fn Line.pop(edit self) -> Waiting<S.Item, Priority> {
 fn Line.lift_from(edit self, start: Size) -> List<Waiting<S.Item, Priority>> {
   proved require start <= @size()
   claim @size() == start and identical(@items() + result.reversed(), (old self).items())
+  claim are_in_place(@slots, start, result)
 
   var lifted = List<Waiting<S.Item, Priority>>()
   lifted.reserve(@size() - start)
@@ -113,10 +119,7 @@ fn Line.lift_from(edit self, start: Size) -> List<Waiting<S.Item, Priority>> {
 
 // Adds the items again, so that the first one is on top. Their slots must be in place.
 fn Line.put_back(edit self, take lifted: List<Waiting<S.Item, Priority>>) {
-  proved require every depth, waiting in lifted {
-    waiting.slot == @slots.slot_at(@size() + lifted.size - 1 - depth)
-  }
-
+  proved require are_in_place(@slots, @size(), lifted)
   spec all = (old self).items() + (old lifted).reversed()
   claim identical(@items(), all)
 
@@ -143,7 +146,7 @@ fn Line.remove(edit self, at: Size) -> Waiting<S.Item, Priority> {
 }
 
 fn Line.set_rank(edit self, at: Size, take rank: Rank<Priority>) {
-  proved require at < @size()
+  proved require at < @size() and rank.arrival == @items()[at].rank.arrival
   spec changed = Waiting { ..(old self).items()[at], rank: old rank }
   claim identical(@items(), (old self).items().with_item_at(at, changed))
     or identical(@items(), (old self).items().without(at) + [changed])
@@ -187,9 +190,22 @@ fn Line.sort_top(edit self) {
       and every other in @items() { leaves_no_later(top.rank, other.rank) }
   }
 
+  claim @raised.size <= (old self).lowest_at()
+
+  spec before = @items()
+  spec lowest = before[@lowest_at()]
+  spec lowest_depth = @size() - 1 - @lowest_at()
+  proof @lowest_is_due_first()
   var lifted = @lift_from(where_to_sort_from(@stack.entries))
+  spec unsorted = lifted
+  prove identical(unsorted[lowest_depth], lowest)
   lifted.sort_with((a, b) => a.rank.is_before(b.rank))
+  prove leaves_no_later(lifted[0].rank, lowest.rank)
+  proof same_slots(@slots, @size(), lifted, unsorted)
+  proof reordered_top(@items(), lifted, unsorted)
+  spec beneath = @items()
   @slots.reorder(@size(), lifted, waiting => waiting.slot)
+  prove identical(@items(), beneath)
   @put_back(lifted)
 }
 
@@ -240,9 +256,29 @@ fn where_to_sort_from<Item: Owned, Priority: Ordered + Owned>(
 
 // The items from the bottom of the stack up.
 spec fn Line.items(self) -> [Waiting<S.Item, Priority>] {
+  opaque
+
+  claim result.size == @stack.entries.size
+  claim every at, waiting in result {
+    identical(waiting.item, @stack.entries[at].item)
+      and identical(waiting.rank, @rank_at(at))
+      and waiting.slot == @slots.slot_at(at)
+  }
+
   range_list(0, @size()).map(at => {
     Waiting { item: @stack.entries[at].item, rank: @rank_at(at), slot: @slots.slot_at(at) }
   })
+}
+
+// Whether the slots from `start` up are those of the lifted items, which are listed from the top.
+spec fn are_in_place<Item: Owned, Priority: Ordered + Owned>(
+  slots: Slots,
+  start: Size,
+  lifted: [Waiting<Item, Priority>],
+) -> Bool {
+  every depth, waiting in lifted {
+    slots.position_of(waiting.slot) == start + lifted.size - 1 - depth
+  }
 }
 
 spec fn Waiting.handle(self) -> Handle { Handle { slot: @slot, arrival: @rank.arrival } }

@@ -19,6 +19,8 @@ pub type PriorityQueue<S: Undoable + Owned, Priority: Ordered + Owned = Int> {
   claim @line.is_settled()
   // The next item will count as newer than all that are here.
   claim every waiting in @line.items() { waiting.rank.arrival < @next_arrival }
+  // So no handle is given twice.
+  claim every pub method { @next_arrival >= old @next_arrival }
 
 // Starts an empty queue. Whatever the structure already holds stays in it.
 pub fn PriorityQueue.new(take structure: S) -> PriorityQueue<S, Priority> {
@@ -82,7 +84,7 @@ pub fn PriorityQueue.push(
   spec rank = Rank { priority: old priority, arrival: old @next_arrival }
   spec pushed = Waiting { item: old item, rank, slot: result.slot }
   claim identical(@items(), (old self).items() + [pushed])
-  claim result == pushed.handle() and not (old self).is_waiting(result)
+  claim result == pushed.handle() and @has_given(result) and not (old self).has_given(result)
 
   handle = Handle { slot: @line.next_slot(), arrival: @next_arrival }
   @line.push(item, Rank { priority, arrival: handle.arrival })
@@ -98,15 +100,28 @@ pub fn PriorityQueue.pop(edit self) -> ignorable S.Item? {
   claim if result is some(item) {
     any left in (old self).items() {
       identical(left.item, item)
+        and not @is_waiting(left.handle())
         and is_permutation(@items() + [left], (old self).items())
-        and every other in @items() { leaves_no_later(left.rank, other.rank) }
+        and every other in (old self).items() { leaves_no_later(left.rank, other.rank) }
     }
   }
 
   if @is_empty() { return none }
+  proof @line.lowest_is_due_first()
   if @line.lowest_at() != @size() - 1 { @line.sort_top() }
+
+  spec before = @line.items()
+  spec leaving = before[before.size - 1]
+  prove every other in before { leaves_no_later(leaving.rank, other.rank) }
+  prove any left in (old self).items() { identical(left, leaving) }
   Waiting { item, .. } = @line.pop()
+  prove identical(@line.items(), before.without(before.size - 1))
+  prove every other in @line.items() { other.slot != leaving.slot }
   @line.settle()
+  prove every other in @line.items() { other.slot != leaving.slot }
+  proof one_removed(@line.items(), before, before.size - 1)
+  prove is_permutation(@line.items() + [leaving], (old self).items())
+  prove every other in (old self).items() { leaves_no_later(leaving.rank, other.rank) }
   item
 }
 
@@ -134,6 +149,8 @@ pub fn PriorityQueue.change_priority(
   at = @line.find(handle) else return false
   @line.set_rank(at, Rank { priority, arrival: handle.arrival })
   @line.settle()
+  spec before = (old self).items()
+  proof one_replaced(@line.items(), before, at, Waiting { ..before[at], rank })
   true
 }
 
@@ -141,6 +158,7 @@ pub fn PriorityQueue.change_priority(
 // every addition, each time. But an item that was just pushed only takes one rollback.
 pub fn PriorityQueue.withdraw(edit self, handle: Handle) -> ignorable S.Item? {
   claim (result is not none) == (old self).is_waiting(handle)
+  claim not @is_waiting(handle)
   claim if result is none { identical(self, old self) }
   claim if result is some(item) {
     any left in (old self).items() {
@@ -150,8 +168,10 @@ pub fn PriorityQueue.withdraw(edit self, handle: Handle) -> ignorable S.Item? {
     }
   }
 
-  Waiting { item, .. } = @line.remove(try @line.find(handle))
+  at = try @line.find(handle)
+  Waiting { item, .. } = @line.remove(at)
   @line.settle()
+  proof one_removed(@line.items(), (old self).items(), at)
   item
 }
 
@@ -162,8 +182,19 @@ pub fn PriorityQueue.into_structure(take self) -> S { (take @line.stack).into_st
 // compiled.
 spec fn PriorityQueue.items(self) -> [Waiting<S.Item, Priority>] { @line.items() }
 
-spec fn PriorityQueue.is_waiting(self, handle: Handle) -> Bool {
+pub spec fn PriorityQueue.is_waiting(self, handle: Handle) -> Bool {
   any waiting in @items() { waiting.handle() == handle }
+}
+
+// Whether the handle's push has happened, if it's one of this queue's handles.
+internal spec fn PriorityQueue.has_given(self, handle: Handle) -> Bool {
+  handle.arrival < @next_arrival
+}
+
+internal spec fn PriorityQueue.reaches_only(self, handle: Handle, item: S.Item) -> Bool {
+  every waiting in @items() {
+    if waiting.handle() == handle { identical(waiting.item, item) }
+  }
 }
 
 // The additions that stand in a priority queue's structure are exactly the queue's items.

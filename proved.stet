@@ -2,7 +2,7 @@
 // proved for the types that it's given, so this gives it a structure that hides nothing: a list of
 // its items, in the order that they were added.
 
-import ./rollback { Lifetime, PriorityQueue, Question, Queue, Undoable }
+import ./rollback { Handle, Lifetime, PriorityQueue, Question, Queue, Undoable }
 import ./undo_stack { UndoStack }
 import ./witness { Additions, NoWitness, Witness }
 
@@ -165,6 +165,49 @@ pub fn first_to_leave(pile: Pile, first: F64, second: F64) -> Int? {
   queue.pop()
 }
 
+pub type Call = push(Int, Int) | pop | change(Handle, Int) | withdraw(Handle)
+
+fn make_call(edit queue: PriorityQueue<Pile>, call: Call) {
+  match call {
+    :push(item, priority) => _ = queue.push(item, priority)
+    :pop => _ = queue.pop()
+    :change(handle, priority) => _ = queue.change_priority(handle, priority)
+    :withdraw(handle) => _ = queue.withdraw(handle)
+  }
+}
+
+// Whatever calls come before and after a push, its handle reaches that item or nothing.
+pub fn withdraw_later(
+  edit queue: PriorityQueue<Pile>,
+  item: Int,
+  priority: Int,
+  calls: [Call],
+) -> Int? {
+  claim result is none or result == item
+  claim if calls.is_empty() { result == item }
+
+  handle = queue.push(item, priority)
+  for call in calls {
+    invariant queue.has_given(handle) and queue.reaches_only(handle, item)
+
+    make_call(edit queue, call)
+  }
+
+  queue.withdraw(handle)
+}
+
+// Once a handle's item has left, no calls bring the handle back to life.
+pub fn stay_dead(edit queue: PriorityQueue<Pile>, handle: Handle, calls: [Call]) {
+  proved require queue.has_given(handle) and not queue.is_waiting(handle)
+  claim not queue.is_waiting(handle)
+
+  for call in calls {
+    invariant queue.has_given(handle) and not queue.is_waiting(handle)
+
+    make_call(edit queue, call)
+  }
+}
+
 // These two have the claims proved for lists, whose order is the hardest for the prover to follow.
 pub fn use_list_times(
   edit pile: Pile,
@@ -174,8 +217,18 @@ pub fn use_list_times(
   _ = rollback.answer_timeline(edit pile, lifetimes, questions, (_, _) => ())
 }
 
-pub fn use_list_priorities(edit queue: PriorityQueue<Pile, List<F64>>, priority: List<F64>) {
-  if priority == priority { queue.push(1, priority) }
+pub fn use_list_priorities(
+  edit queue: PriorityQueue<Pile, List<F64>>,
+  priority: List<F64>,
+  handle: Handle,
+) {
+  if priority == priority {
+    queue.push(1, priority)
+    queue.change_priority(handle, priority)
+  }
+
+  _ = queue.priority_of(handle)
+  queue.withdraw(handle)
   _ = queue.lowest_priority()
   queue.pop()
 }
@@ -190,13 +243,23 @@ pub fn use_queue(take queue: Queue<Pile>, step: Step?) -> Pile {
   queue.into_structure()
 }
 
-// So does each of these. A `push` is left out, since it panics after 2^63 of them.
-pub fn use_priority_queue(take queue: PriorityQueue<Pile>, should_pop: Bool) -> Pile {
+// So does each of these, with any queue's handle. A `push` is left out, since it panics after 2^63
+// of them.
+pub fn use_priority_queue(take queue: PriorityQueue<Pile>, call: Call?) -> Pile {
   claim never panics
   claim terminates
 
-  if should_pop { queue.pop() }
+  if call is some(:pop) { queue.pop() }
+  if call is some(:change(handle, priority)) { queue.change_priority(handle, priority) }
+  if call is some(:withdraw(handle)) { queue.withdraw(handle) }
   queue.into_structure()
+}
+
+pub fn look_up(queue: PriorityQueue<Pile>, handle: Handle) -> Int? {
+  claim never panics
+  claim terminates
+
+  queue.priority_of(handle)
 }
 
 pub fn peek(queue: PriorityQueue<Pile>) -> Int? {

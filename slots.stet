@@ -18,14 +18,48 @@ pub fn Slots.position_of(self, slot: Size) -> Size { @positions.get(slot) else s
 
 // Puts the slots from `start` up in a new order, which is listed from the top down.
 pub fn Slots.reorder<T: Owned>(edit self, start: Size, order: [T], slot_of: fn(T) -> Size) {
-  end = start + order.size
-  while @slots.size < end {
-    @slots.push(@slots.size)
-    @positions.push(@positions.size)
+  spec top = start + order.size - 1
+  proved require order.all_distinct(slot_of)
+  proved require every item in order { start <= @position_of(slot_of(item)) <= top }
+  proved require every position in start..=top {
+    any item in order { slot_of(item) == @slot_at(position) }
   }
 
+  claim every depth, item in order { @slot_at(top - depth) == slot_of(item) }
+  claim every position in 0..start { @slot_at(position) == (old self).slot_at(position) }
+
+  end = start + order.size
+  @grow_to(end)
+  spec slots = @slots
+  spec positions = @positions
   for depth, item in order {
+    invariant every done in 0..depth {
+      @slots[top - done] == slot_of(order[done]) and @positions[slot_of(order[done])] == top - done
+    }
+
+    invariant every position in end - depth..end {
+      @slots[position] == slot_of(order[top - position])
+    }
+
+    invariant every position, slot in slots { start <= position < end or @slots[position] == slot }
+    invariant every slot, position in positions {
+      start <= position < end or @positions[slot] == position
+    }
+
     @slots[end - 1 - depth] = slot_of(item)
     @positions[slot_of(item)] = end - 1 - depth
+  }
+}
+
+fn Slots.grow_to(edit self, size: Int) {
+  claim @slots.size >= size
+  claim every number: Size {
+    @slot_at(number) == (old self).slot_at(number)
+      and @position_of(number) == (old self).position_of(number)
+  }
+
+  while @slots.size < size {
+    @slots.push(@slots.size)
+    @positions.push(@positions.size)
   }
 }

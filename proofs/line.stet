@@ -1,0 +1,51 @@
+part of rollback
+
+proof fn Line.lowest_is_due_first(self) {
+  require @size() > 0
+  claim if @is_settled() {
+    every other in @items() { leaves_no_later(@items()[@lowest_at()].rank, other.rank) }
+  }
+}
+
+// Lifted items meet what `Slots.reorder` requires, in whatever order they're put.
+proof fn same_slots<Item: Owned, Priority: Ordered + Owned>(
+  slots: Slots,
+  start: Size,
+  order: [Waiting<Item, Priority>],
+  lifted: [Waiting<Item, Priority>],
+) {
+  require are_in_place(slots, start, lifted), is_permutation(order, lifted)
+  require start + lifted.size <= 1 << 56
+  claim order.size == lifted.size and order.all_distinct(waiting => waiting.slot)
+  claim every waiting in order {
+    start <= slots.position_of(waiting.slot) < start + order.size
+  }
+
+  claim every position in start..start + order.size {
+    any waiting in order { waiting.slot == slots.slot_at(position) }
+  } by {
+    spec found = lifted[start + lifted.size - 1 - position]
+    prove found.slot == slots.slot_at(position)
+    prove any waiting in order { identical(waiting, found) }
+  }
+
+  permutation_size(order, lifted)
+  permutation_distinct(order, lifted, waiting => waiting.slot)
+}
+
+proof fn reordered_top<T: Exact>(beneath: [T], order: [T], lifted: [T]) {
+  require is_permutation(order, lifted)
+  claim is_permutation(beneath + order.reversed(), beneath + lifted.reversed())
+}
+
+proof fn one_removed<T: Exact>(after: [T], before: [T], at: Int) {
+  require 0 <= at < before.size, is_permutation(after, before.without(at))
+  claim is_permutation(after + [before[at]], before)
+}
+
+proof fn one_replaced<T: Exact>(after: [T], before: [T], at: Int, changed: T) {
+  require 0 <= at < before.size
+  require is_permutation(after, before.with_item_at(at, changed))
+    or is_permutation(after, before.without(at) + [changed])
+  claim is_permutation(after + [before[at]], before + [changed])
+}
