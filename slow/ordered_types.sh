@@ -52,7 +52,20 @@ fn first_to_leave(priorities: [KIND]) -> Int? {
   queue.pop()
 }
 
-fn main() { Console.print("{sizes([], [])} {first_to_leave([]) else 0}") }
+fn renew_and_withdraw(priorities: [KIND]) -> Int? {
+  claim if priorities.size == 2 { result == 1 }
+
+  [first, second] = priorities else return none
+  var queue = PriorityQueue<Pile, KIND>.new(Pile {})
+  handle = queue.push(1, first)
+  queue.change_priority(handle, second)
+  _ = queue.priority_of(handle)
+  queue.withdraw(handle)
+}
+
+fn main() {
+  Console.print("{sizes([], [])} {first_to_leave([]) else 0} {renew_and_withdraw([]) else 0}")
+}
 STET
 
 status=0

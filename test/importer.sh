@@ -19,7 +19,7 @@ sed -n '/^```stet$/,/^```$/p' "$package/README.md" | grep -v '^```' > readme.ste
 grep -q '^test "' readme.stet
 
 cat > main.stet <<'STET'
-import local/rollback { BadTimeline, Lifetime, PriorityQueue, Question, Queue, Undoable }
+import local/rollback { BadTimeline, Handle, Lifetime, PriorityQueue, Question, Queue, Undoable }
 
 type Guests { names: List<Text> = [] }
 
@@ -59,6 +59,33 @@ fn first_to_leave<Priority: Ordered + Owned>(take high: Priority, take low: Prio
   guests.push("bo", low)
   if guests.lowest_priority() is none or guests.is_empty() { return "nobody" }
   "{guests.pop() else "nobody"} {guests.structure().list()} {guests.into_structure().list()}"
+}
+
+unique type Ticket { name: Text }
+type Door { guests: Guests = Guests {} }
+
+Door is Undoable {
+  fn add(edit self, ticket: Ticket) { @guests.add(ticket.name) }
+  fn roll_back(edit self) { @guests.roll_back() }
+}
+
+// Neither the items nor the priorities can be copied here. The handles are both keys and values.
+fn renew_and_withdraw<Priority: Ordered + Owned>(priority_for: fn(Int) -> Priority) -> Text {
+  var tickets = PriorityQueue<Door, Priority>.new(Door {})
+  var handles = Map<Text, Handle>(), names = Map<Handle, Text>()
+  for turn, name in ["ann", "bo", "cy"] {
+    handle = tickets.push(Ticket { name }, priority_for(turn))
+    handles[name] = handle
+    names[handle] = name
+  }
+
+  [ann, bo, _] = handles.values() else return "lost"
+  if ann == bo or not tickets.change_priority(ann, priority_for(9)) { return "not renewed" }
+  is_later = tickets.priority_of(ann) is some(priority) and priority == priority_for(9)
+  withdrawn = tickets.withdraw(bo) else return "not withdrawn"
+  popped = tickets.pop() else return "empty"
+  left = tickets.structure().guests.list()
+  "{names.get(ann) else "nobody"} {is_later} {withdrawn.name} {popped.name} {left}"
 }
 
 // This claim rests on the package's.
@@ -105,6 +132,8 @@ fn main() {
   Console.print(first_to_leave(now + 1h, now))
   Console.print(first_to_leave<(F64, Text)>((0.5, "pear"), (0.5, "fig")))
   Console.print(first_to_leave<[F64; 2]>([0.5, 2.0], [0.5, 1.0]))
+  Console.print(renew_and_withdraw<Moment>(hours => now + 1h * hours))
+  Console.print(renew_and_withdraw<Text>(row => "row {row}"))
   Console.print(oldest_of("ann", "bo") else "nobody")
   questions = [Question<Text> { at: 2, about: "late" }, Question<Text> { at: 1, about: "early" }]
   Console.print(numbered(questions).join(", "))
@@ -128,6 +157,8 @@ bo [ann host] [host]
 bo [ann host] [host]
 bo [ann host] [host]
 bo [ann host] [host]
+ann true bo cy [ann]
+ann true bo cy [ann]
 ann
 late 2, early 1
 true false

@@ -15,7 +15,7 @@ stet add "$package" local/rollback
 cat > windows.stet <<'STET'
 pub module
 
-import local/rollback { BadTimeline, Lifetime, PriorityQueue, Question, Queue, Undoable }
+import local/rollback { BadTimeline, Handle, Lifetime, PriorityQueue, Question, Queue, Undoable }
 
 pub fn slide<S: Undoable + Owned>(edit window: Queue<S>, take item: S.Item) {
   claim window.size() == (old window).size()
@@ -26,6 +26,19 @@ pub fn slide<S: Undoable + Owned>(edit window: Queue<S>, take item: S.Item) {
 
 pub fn renew<S: Undoable + Owned>(edit leases: PriorityQueue<S>, expiry: Int) {
   if leases.pop() is some(item) { leases.push(item, expiry) }
+}
+
+pub fn extend_or_end<S: Undoable + Owned>(
+  edit leases: PriorityQueue<S>,
+  lease: Handle,
+  expiry: Int?,
+) {
+  claim if expiry is none { leases.priority_of(lease) is none }
+
+  match expiry {
+    some(time) => _ = leases.change_priority(lease, time)
+    none => _ = leases.withdraw(lease)
+  }
 }
 
 pub fn measure_at<S: Undoable>(
