@@ -108,7 +108,7 @@ fn Line.lift_from(edit self, start: Size) -> List<Waiting<S.Item, Priority>> {
 
   var lifted = List<Waiting<S.Item, Priority>>()
   lifted.reserve(@size() - start)
-  while @size() > start {
+  for _ in start..@size() {
     invariant identical(@items() + lifted.reversed(), (old self).items())
 
     lifted.push(@pop())
@@ -138,6 +138,8 @@ fn Line.remove(edit self, at: Size) -> Waiting<S.Item, Priority> {
   claim @next_slot() == result.slot
 
   var lifted = @lift_from(at)
+
+  // Its slot goes to the top, where the next push will take it.
   lifted.rotate_right(1)
   @slots.reorder(at, lifted, waiting => waiting.slot)
   leaving = lifted.remove(0)
@@ -145,6 +147,7 @@ fn Line.remove(edit self, at: Size) -> Waiting<S.Item, Priority> {
   leaving
 }
 
+// Only a rank that's lower than the one that the stack knows makes its item move.
 fn Line.set_rank(edit self, at: Size, take rank: Rank<Priority>) {
   proved require at < @size() and rank.arrival == @items()[at].rank.arrival
   spec changed = Waiting { ..(old self).items()[at], rank: old rank }
@@ -155,7 +158,7 @@ fn Line.set_rank(edit self, at: Size, take rank: Rank<Priority>) {
     Waiting { item, .. } = @remove(at)
     @push(item, rank)
   } else {
-    while @raised.size <= at { @raised.push(none) }
+    for _ in @raised.size..at + 1 { @raised.push(none) }
     @raised[at] = rank
   }
 }

@@ -182,7 +182,7 @@ pub fn PriorityQueue.into_structure(take self) -> S { (take @line.stack).into_st
 // compiled.
 spec fn PriorityQueue.items(self) -> [Waiting<S.Item, Priority>] { @line.items() }
 
-pub spec fn PriorityQueue.is_waiting(self, handle: Handle) -> Bool {
+internal spec fn PriorityQueue.is_waiting(self, handle: Handle) -> Bool {
   any waiting in @items() { waiting.handle() == handle }
 }
 

@@ -58,8 +58,8 @@ fn Slots.grow_to(edit self, size: Int) {
       and @position_of(number) == (old self).position_of(number)
   }
 
-  while @slots.size < size {
-    @slots.push(@slots.size)
-    @positions.push(@positions.size)
+  for number in @slots.size..size {
+    @slots.push(number)
+    @positions.push(number)
   }
 }
