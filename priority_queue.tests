@@ -298,7 +298,15 @@ test "another queue's handle is dead or names a waiting item, and never panics" 
   }
 }
 
-type Pattern = rising | falling | equal | scattered | deadlines | zigzag
+// Handles mustn't cost a program that ignores them any additions.
+table Pattern | additions_before_handles: Int {
+  rising      | 38_168
+  falling     | 4000
+  equal       | 38_168
+  scattered   | 21_058
+  deadlines   | 38_106
+  zigzag      | 21_619
+}
 
 test "a priority queue makes a logarithmic number of additions, on average" {
   pattern = each(Pattern.all)
@@ -321,6 +329,7 @@ test "a priority queue makes a logarithmic number of additions, on average" {
 
   while not queue.is_empty() { queue.pop() }
   expect queue.structure().total_additions() <= 2 * size.bit_width() * pushes
+  expect queue.structure().total_additions() <= pattern.additions_before_handles
 }
 
 test "renewing the item that's due makes a logarithmic number of additions, on average" {
