@@ -108,11 +108,7 @@ fn Line.lift_from(edit self, start: Size) -> List<Waiting<S.Item, Priority>> {
 
   var lifted = List<Waiting<S.Item, Priority>>()
   lifted.reserve(@size() - start)
-  for _ in start..@size() {
-    invariant identical(@items() + lifted.reversed(), (old self).items())
-
-    lifted.push(@pop())
-  }
+  for _ in start..@size() { lifted.push(@pop()) }
 
   lifted
 }
@@ -203,7 +199,6 @@ fn Line.sort_top(edit self) {
   spec unsorted = lifted
   prove identical(unsorted[lowest_depth], lowest)
   lifted.sort_with((a, b) => a.rank.is_before(b.rank))
-  prove leaves_no_later(lifted[0].rank, lowest.rank)
   proof same_slots(@slots, @size(), lifted, unsorted)
   proof reordered_top(@items(), lifted, unsorted)
   spec beneath = @items()

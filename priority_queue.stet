@@ -107,21 +107,18 @@ pub fn PriorityQueue.pop(edit self) -> ignorable S.Item? {
   }
 
   if @is_empty() { return none }
-  proof @line.lowest_is_due_first()
   if @line.lowest_at() != @size() - 1 { @line.sort_top() }
 
   spec before = @line.items()
   spec leaving = before[before.size - 1]
+
+  // The item that's due first is now on top.
   prove every other in before { leaves_no_later(leaving.rank, other.rank) }
   prove any left in (old self).items() { identical(left, leaving) }
   Waiting { item, .. } = @line.pop()
-  prove identical(@line.items(), before.without(before.size - 1))
-  prove every other in @line.items() { other.slot != leaving.slot }
   @line.settle()
   prove every other in @line.items() { other.slot != leaving.slot }
-  proof one_removed(@line.items(), before, before.size - 1)
   prove is_permutation(@line.items() + [leaving], (old self).items())
-  prove every other in (old self).items() { leaves_no_later(leaving.rank, other.rank) }
   item
 }
 

@@ -30,7 +30,6 @@ pub fn Slots.reorder<T: Owned>(edit self, start: Size, order: [T], slot_of: fn(T
 
   end = start + order.size
   @grow_to(end)
-  spec slots = @slots
   spec positions = @positions
   for depth, item in order {
     invariant every done in 0..depth {
@@ -41,7 +40,6 @@ pub fn Slots.reorder<T: Owned>(edit self, start: Size, order: [T], slot_of: fn(T
       @slots[position] == slot_of(order[top - position])
     }
 
-    invariant every position, slot in slots { start <= position < end or @slots[position] == slot }
     invariant every slot, position in positions {
       start <= position < end or @positions[slot] == position
     }

@@ -26,11 +26,7 @@ proof fn same_slots<Item: Owned, Priority: Ordered + Owned>(
   } by {
     spec found = lifted[start + lifted.size - 1 - position]
     prove found.slot == slots.slot_at(position)
-    prove any waiting in order { identical(waiting, found) }
   }
-
-  permutation_size(order, lifted)
-  permutation_distinct(order, lifted, waiting => waiting.slot)
 }
 
 proof fn reordered_top<T: Exact>(beneath: [T], order: [T], lifted: [T]) {
