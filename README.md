@@ -7,6 +7,7 @@ Some structures can take an item and undo their latest addition, but can't remov
 | Any item, at times that are known in advance | `answer_timeline` | At most 2 log₂ q + 2, for q questions |
 | The oldest item, live | `Queue` | O(log n), for up to n items at once |
 | The item with the lowest priority, live | `PriorityQueue` | O(log n) on average |
+| Any item, live, by its handle | `PriorityQueue` | O(n) |
 
 Add it to your project with `stet add PATH_TO_THIS_FOLDER local/rollback`.
 
@@ -50,6 +51,19 @@ test "bids leave as they expire" {
   while bids.lowest_priority() is some(expiry) and expiry <= today { bids.pop() }
   expect bids.structure().highest() == 70
 }
+
+test "one lease is renewed, and another is withdrawn" {
+  var leases = PriorityQueue<Auction>.new(Auction {})
+  shop = leases.push(70, priority: 10)  // A rent of 70, until day 10.
+  office = leases.push(90, priority: 20)
+  leases.push(40, priority: 30)
+
+  expect leases.change_priority(shop, 25)
+  expect leases.priority_of(shop) == 25 and leases.lowest_priority() == 20
+
+  expect leases.withdraw(office) == 90
+  expect leases.structure().highest() == 70 and leases.priority_of(office) is none
+}
 ```
 
 demo/ does all three with a union-find: `stet build demo/main.stet -o tmp/demo && tmp/demo`.
@@ -66,17 +80,32 @@ demo/ does all three with a union-find: `stet build demo/main.stet -o tmp/demo &
 | Call | What it does |
 |-|-|
 | `new(structure)` | Starts an empty queue. Whatever the structure already holds stays in it |
-| `push(item)`, or `push(item, priority)` | Adds an item |
+| `push(item)`, or `push(item, priority)` | Adds an item. A `PriorityQueue` returns its handle, which you may ignore |
 | `pop()` | Removes the next item and returns it, or returns none if there isn't one |
 | `structure()` | Lends you the structure to query |
 | `size()`, `is_empty()` | Count the items |
 | `lowest_priority()` | Returns the priority that would leave a `PriorityQueue` next |
 | `into_structure()` | Removes every item, and gives the structure back |
 
-Equal priorities leave oldest first. A priority is an Int unless you name another ordered type, as in `PriorityQueue<Auction, Moment>`. To remove the highest number first, negate it. The cost of `pop` is amortized, so a single call may add every item again.
+Equal priorities leave oldest first. A priority is an Int unless you name another ordered type, as in `PriorityQueue<Auction, Moment>`. To remove the highest number first, negate it. The cost of `pop` is amortized, so a single call may add every item again, or a few times over if priorities have changed.
+
+### Handles
+A `Handle` names one push on a `PriorityQueue`. You can copy it, compare it with `==`, and keep it in a Map as a key or a value.
+
+| Call | What it does | If the item has left |
+|-|-|-|
+| `priority_of(handle)` | Returns the item's present priority, in constant time | Returns none |
+| `change_priority(handle, priority)` | Raises or lowers its priority, and returns true. It keeps its handle, and its age in a tie | Returns false |
+| `withdraw(handle)` | Removes it from the queue and the structure, and returns it | Returns none |
+
+- Once an item is popped or withdrawn, its handle is dead for good, and these calls change nothing.
+- Renewing is cheap. Any mix of pushes, pops and changes that don't lower a priority averages O(log n) additions a call.
+- **Withdrawing an item or lowering its priority may cost in proportion to the queue's size, every time.** But withdrawing the item that you've just pushed takes one rollback and no addition.
+- **Use a handle only with the queue that gave it.** Another queue's handle isn't detected. It won't cause a panic, but it may count as dead or as naming some waiting item.
+- Memory follows the most items that waited at once, however many pushes and changes there have been.
 
 ## Speed
-With a million items and a structure that does next to nothing, a timeline of a million questions takes about 0.7 s, a queue 0.06 s and a priority queue 0.3 s. Each makes 8 to 18 additions an item, and needs linear memory. To measure it: `stet build bench/main.stet -o tmp/bench && tmp/bench`.
+With a million items and a structure that does next to nothing, a timeline of a million questions takes about 0.7 s, a queue 0.06 s and a priority queue 0.3 s. Each makes 8 to 18 additions an item, and needs linear memory. A renewal takes about as long as a pop and a push. To measure it: `stet build bench/main.stet -o tmp/bench && tmp/bench`.
 
 ## What's proved
 On a timeline:
@@ -88,8 +117,10 @@ On a timeline:
 
 In the queues:
 - The additions that a queue has on record as standing in the structure are exactly its items.
-- `Queue.pop` removes the oldest item. `PriorityQueue.pop` removes the one with the lowest priority, and the oldest if several tie. Each returns none only when its queue is empty, and neither `push` nor `pop` loses or repeats another item. `size`, `is_empty` and `lowest_priority` are right.
-- `Queue.push`, `lowest_priority`, and each queue's `pop` and `into_structure`, end without a panic.
+- `Queue.pop` removes the oldest item. `PriorityQueue.pop` removes the one whose present priority is lowest, and the oldest if several tie. Each returns none only when its queue is empty, and neither `push` nor `pop` loses or repeats another item. `size`, `is_empty` and `lowest_priority` are right.
+- Each push gives a handle that its queue has never given before. After any calls, it reaches that item or nothing. It's dead once the item is popped or withdrawn, and no calls revive it.
+- `priority_of` gives the present priority of the handle's item, `change_priority` changes just that, and `withdraw` removes and returns just that item. Each finds the item exactly when it's still waiting, and otherwise changes nothing. No call loses or repeats another item, or alters its priority, age or handle.
+- `Queue.push`, `lowest_priority`, and each queue's `pop` and `into_structure`, end without a panic. So do the three calls that take a handle, even another queue's, apart from a change to NaN.
 - The search for how many items `PriorityQueue.pop` has to sort gives the first power of two that's enough, or else all of them. The costs rest on that, but aren't proved themselves.
 
 ### Where the proofs stop
@@ -103,8 +134,8 @@ In the queues:
 - That an item that no question would see is never added.
 - That the queries see the right items, and the limit on additions holds, on a timeline whose query fails.
 - That the structure itself, after calls of a queue, holds what it began with and exactly the queue's items, and that `into_structure` gives it back as it was. The two halves of this are proved, as above, but no claim joins them.
-- How many additions the queues make, and how the time of all three grows. test/costs.stet runs 131,072 items through 42 patterns of calls, priorities and times. Memory use isn't tested.
+- How many additions the queues make, and how the time of all three grows. test/costs.stet runs 131,072 items through 42 patterns of calls, priorities and times. It also runs 100,000 leases through 40 mixes of renewals, pops and pushes, and withdraws a million items that were just pushed. Memory use isn't tested, beyond a check that a priority queue reuses its room for handles and renewals.
 - Other types of time and priority, and use from another project. test/importer.sh runs the example above, and proves and builds a program that imports the package. test/library.sh proves a generic library that does. slow/ordered_types.sh proves an importer for each of 16 ordered types. The gate doesn't run it, so run it when you change a proof.
 
 ### What's checked at run time
-A NaN priority is checked for on every `push`, and panics. So does a priority queue's count of pushes, if it passes 2⁶³.
+A NaN priority is checked for on every `push` and `change_priority`, and panics, even if the item has left. So does a priority queue's count of pushes, if it passes 2⁶³.
