@@ -106,6 +106,16 @@ pub fn PriorityQueue.pop(edit self) -> ignorable S.Item? {
     }
   }
 
+  // No other item was due sooner. That follows from the above, but an importer's proof can use this
+  // form much more easily, if its priorities are nested lists.
+  claim if result is some(item) {
+    every other in (old self).items() {
+      identical(other.item, item) or any left in (old self).items() {
+        identical(left.item, item) and not other.rank.is_before(left.rank)
+      }
+    }
+  }
+
   if @is_empty() { return none }
   if @line.lowest_at() != @size() - 1 { @line.sort_top() }
 
