@@ -8,15 +8,16 @@ None.
 2. Only the latest addition is ever rolled back, and never one that I made myself.
 3. On a timeline, no item is added more than a logarithmic number of times in the number of questions.
 4. Every question gets its own answer, in the order that I listed them.
-5. A queue pops its oldest item. A priority queue pops the one whose present priority is lowest, and the earliest pushed on a tie. No call loses or repeats another item, or alters its priority.
+5. A queue pops its oldest item. A priority queue pops the one whose present priority is lowest, and the earliest pushed on a tie. An item that's swapped in leaves in just the turn that the old one would have had. No call loses or repeats another item, or alters its priority.
 6. After a timeline, my structure is as it was, even if my query failed.
-7. In the queue that gave it, a handle only ever reaches the item whose push gave it, and reaches nothing once that item has left.
+7. In the queue that gave it, a handle only ever reaches the item whose push or swap gave it, and reaches nothing once that item has left. So a swap ends the old item's handle.
+8. After a swap, my structure holds the new item in place of the old one, and every other item as before.
 
 ## Other rules
 - Live removal of an arbitrary item is by its handle in a priority queue, with no promise of a logarithmic cost.
 - An item is alive at the time that its life begins, and isn't at the time that it ends.
 - A query's failure is passed on unwrapped.
-- An item counts as just pushed, and so is withdrawn with one rollback, until the next push, pop, change or withdrawal.
+- An item that's pushed or swapped in counts as just pushed, and so is withdrawn or swapped with one rollback, until the next push, pop, change, withdrawal or swap. A call with a dead handle doesn't count.
 - A change to the priority that an item already has doesn't lower it, so it's as cheap as a renewal.
 - Questions with the same time are asked in the order that they're listed.
 - A lifetime that ends when it starts is accepted. An item that no question would see is never added.
