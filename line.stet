@@ -65,14 +65,16 @@ fn Line.is_settled(self) -> Bool {
   @raised.is_empty() or @lowest_at() >= @raised.size or @raised[@lowest_at()] is none
 }
 
-// Returns the position of a handle's item, if that's still here.
-fn Line.find(self, handle: Handle) -> Size? {
+// Returns the position of the item that has this slot and arrival, if there is one.
+fn Line.find(self, slot: Size, arrival: Int) -> Size? {
   claim if result is some(at) { at < @size() }
-  claim every at, waiting in @items() { (waiting.handle() == handle) == (result == at) }
+  claim every at, waiting in @items() {
+    (waiting.slot == slot and waiting.rank.arrival == arrival) == (result == at)
+  }
 
-  at = @slots.position_of(handle.slot)
+  at = @slots.position_of(slot)
   entry = try @stack.entries.get(at)
-  if entry.tag.rank.arrival == handle.arrival { at } else { none }
+  if entry.tag.rank.arrival == arrival { at } else { none }
 }
 
 // The slot that the next item to be pushed will have.
@@ -278,8 +280,6 @@ spec fn are_in_place<Item: Owned, Priority: Ordered + Owned>(
     slots.position_of(waiting.slot) == start + lifted.size - 1 - depth
   }
 }
-
-spec fn Waiting.handle(self) -> Handle { Handle { slot: @slot, arrival: @rank.arrival } }
 
 // It's opaque so that proofs go by the two laws below. If they look inside it, they get lost on a
 // priority that holds a list or an array.

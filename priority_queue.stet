@@ -1,32 +1,46 @@
 part of rollback
 
-// Names one push on a priority queue, and is dead for good once that item has left. Use it only
-// with the queue that gave it, since another may take it for one of its own.
+// Names an item that was pushed or swapped into a priority queue, and is dead for good once that
+// item has left. Use it only with the queue that gave it, since another may take it for its own.
 pub type Handle {
   slot: Size,
   // Slots are used again, so this tells the item from a later one.
   arrival: Int,
+  // A swap passes on the slot and the arrival, so this tells its new item from the old one.
+  swap_count: Int,
 }
 
 Handle is Equal
+
+// What came of a `PriorityQueue.swap`.
+pub type Swap<Item: Owned> =
+  // The item that left, and the new item's handle.
+  | swapped(Item, Handle)
+  // The handle's item had already left, so this gives the new item back.
+  | not_waiting(Item)
 
 // Keeps a structure up to date as items arrive, and leave lowest priority first. Items with equal
 // priorities leave oldest first.
 pub type PriorityQueue<S: Undoable + Owned, Priority: Ordered + Owned = Int> {
   line: Line<S, Priority>,
   next_arrival: Int,
+  // How many swaps each slot has had. It stops at the last slot that's had one, and is kept out of
+  // the line so that reordering has no more to move.
+  swap_counts: List<Int>,
 }
   claim @line.is_settled()
   // The next item will count as newer than all that are here.
   claim every waiting in @line.items() { waiting.rank.arrival < @next_arrival }
   // So no handle is given twice.
   claim every pub method { @next_arrival >= old @next_arrival }
+  // No other call alters a waiting item's handle.
+  claim every pub method except [swap] { @swap_counts == old @swap_counts }
 
 // Starts an empty queue. Whatever the structure already holds stays in it.
 pub fn PriorityQueue.new(take structure: S) -> PriorityQueue<S, Priority> {
   claim result.items().size == 0 and identical(result.structure(), old structure)
 
-  PriorityQueue { line: Line.new(structure), next_arrival: 0 }
+  PriorityQueue { line: Line.new(structure), next_arrival: 0, swap_counts: [] }
 }
 
 // Returns the structure to query, which holds exactly the queue's items.
@@ -65,11 +79,11 @@ pub fn PriorityQueue.priority_of(self, handle: Handle) -> read Priority? {
   claim (result is not none) == @is_waiting(handle)
   claim if result is some(priority) {
     every waiting in @items() {
-      if waiting.handle() == handle { identical(waiting.rank.priority, priority) }
+      if @handle_of(waiting) == handle { identical(waiting.rank.priority, priority) }
     }
   }
 
-  @line.rank_at(try @line.find(handle)).priority
+  @line.rank_at(try @find(handle)).priority
 }
 
 // Adds an item, with one addition to the structure, and returns a handle to it.
@@ -84,9 +98,9 @@ pub fn PriorityQueue.push(
   spec rank = Rank { priority: old priority, arrival: old @next_arrival }
   spec pushed = Waiting { item: old item, rank, slot: result.slot }
   claim identical(@items(), (old self).items() + [pushed])
-  claim result == pushed.handle() and @has_given(result) and not (old self).has_given(result)
+  claim result == @handle_of(pushed) and @has_given(result) and not (old self).has_given(result)
 
-  handle = Handle { slot: @line.next_slot(), arrival: @next_arrival }
+  handle = @handle_for(@line.next_slot(), @next_arrival)
   @line.push(item, Rank { priority, arrival: handle.arrival })
   @next_arrival += 1
   handle
@@ -100,7 +114,7 @@ pub fn PriorityQueue.pop(edit self) -> ignorable S.Item? {
   claim if result is some(item) {
     any left in (old self).items() {
       identical(left.item, item)
-        and not @is_waiting(left.handle())
+        and not @is_waiting(@handle_of(left))
         and is_permutation(@items() + [left], (old self).items())
         and every other in (old self).items() { leaves_no_later(left.rank, other.rank) }
     }
@@ -148,12 +162,12 @@ pub fn PriorityQueue.change_priority(
   claim if not result { identical(self, old self) }
   claim if result {
     any was in (old self).items() {
-      was.handle() == handle
+      @handle_of(was) == handle
         and is_permutation(@items() + [was], (old self).items() + [Waiting { ..was, rank }])
     }
   }
 
-  at = @line.find(handle) else return false
+  at = @find(handle) else return false
   @line.set_rank(at, Rank { priority, arrival: handle.arrival })
   @line.settle()
   spec before = (old self).items()
@@ -169,38 +183,68 @@ pub fn PriorityQueue.withdraw(edit self, handle: Handle) -> ignorable S.Item? {
   claim if result is none { identical(self, old self) }
   claim if result is some(item) {
     any left in (old self).items() {
-      left.handle() == handle
+      @handle_of(left) == handle
         and identical(left.item, item)
         and is_permutation(@items() + [left], (old self).items())
     }
   }
 
-  at = try @line.find(handle)
+  at = try @find(handle)
   Waiting { item, .. } = @line.remove(at)
   @line.settle()
   proof one_removed(@line.items(), (old self).items(), at)
   item
 }
 
+// Puts a new item in place of a handle's item, with its priority and its age. The old handle is
+// then dead, so keep the one that's returned. This may redo every addition, each time. But an item
+// that was just pushed or swapped in only takes one rollback and one addition.
+pub fn PriorityQueue.swap(edit self, handle: Handle, take item: S.Item) -> Swap<S.Item> {
+  at = @find(handle) else return :not_waiting(item)
+  @swap_counts.grow_to(handle.slot + 1, 0)
+  @swap_counts[handle.slot] += 1
+
+  Waiting { item: left, rank, .. } = @line.remove(at)
+  @line.push(item, rank)
+  @line.settle()
+  :swapped(left, @handle_for(handle.slot, handle.arrival))
+}
+
 // Removes every item, and returns the structure as it was given.
 pub fn PriorityQueue.into_structure(take self) -> S { (take @line.stack).into_structure() }
+
+// Returns the position in the line of a handle's item, if that's still waiting.
+fn PriorityQueue.find(self, handle: Handle) -> Size? {
+  if handle.swap_count != @swap_count(handle.slot) { return none }
+  @line.find(handle.slot, handle.arrival)
+}
+
+fn PriorityQueue.swap_count(self, slot: Size) -> Int { @swap_counts.get(slot) else 0 }
+
+fn PriorityQueue.handle_for(self, slot: Size, arrival: Int) -> Handle {
+  Handle { slot, arrival, swap_count: @swap_count(slot) }
+}
+
+spec fn PriorityQueue.handle_of(self, waiting: Waiting<S.Item, Priority>) -> Handle {
+  @handle_for(waiting.slot, waiting.rank.arrival)
+}
 
 // The queue's items with their ranks, in no particular order. It's for claims, and is never
 // compiled.
 spec fn PriorityQueue.items(self) -> [Waiting<S.Item, Priority>] { @line.items() }
 
 internal spec fn PriorityQueue.is_waiting(self, handle: Handle) -> Bool {
-  any waiting in @items() { waiting.handle() == handle }
+  any waiting in @items() { @handle_of(waiting) == handle }
 }
 
-// Whether the handle's push has happened, if it's one of this queue's handles.
+// Whether the handle's push or swap has happened, if it's one of this queue's handles.
 internal spec fn PriorityQueue.has_given(self, handle: Handle) -> Bool {
-  handle.arrival < @next_arrival
+  handle.arrival < @next_arrival and handle.swap_count <= @swap_count(handle.slot)
 }
 
 internal spec fn PriorityQueue.reaches_only(self, handle: Handle, item: S.Item) -> Bool {
   every waiting in @items() {
-    if waiting.handle() == handle { identical(waiting.item, item) }
+    if @handle_of(waiting) == handle { identical(waiting.item, item) }
   }
 }
 

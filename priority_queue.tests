@@ -145,6 +145,90 @@ test "changes and withdrawals leave alone what the structure already held" {
   expect queue.into_structure().items == [100]
 }
 
+// Swaps an item that must be waiting, and returns the new one's handle.
+fn swap_waiting(edit queue: PriorityQueue<Recorder>, handle: Handle, was: Int, now: Int) -> Handle {
+  :swapped(left, new_handle) = queue.swap(handle, now) else panic("{was} wasn't waiting")
+  expect left == was
+  new_handle
+}
+
+test "a swap replaces an item in the queue and the structure, at the same priority" {
+  var bids = PriorityQueue<Recorder>.new(Recorder {})
+  bids.push(40, priority: 30)
+  mistaken = bids.push(90, priority: 10)
+  bids.push(70, priority: 20)
+  corrected = swap_waiting(edit bids, mistaken, was: 90, now: 60)
+  expect bids.priority_of(corrected) == 10
+  expect bids.structure().items.max() == 70 and bids.size() == 3 and bids.lowest_priority() == 10
+  expect pop_all(edit bids) == [60, 70, 40]
+}
+
+test "an item that's swapped in takes over the old one's age" {
+  var queue = PriorityQueue<Recorder>.new(Recorder {})
+  first = queue.push(1, priority: 5)
+  second = queue.push(2, priority: 5)
+  queue.push(3, priority: 5)
+  _ = swap_waiting(edit queue, second, was: 2, now: 8)
+  _ = swap_waiting(edit queue, first, was: 1, now: 9)
+  queue.push(4, priority: 5)
+  expect pop_all(edit queue) == [9, 8, 3, 4]
+}
+
+test "an item that's swapped in takes over a priority that was changed" {
+  var queue = PriorityQueue<Recorder>.new(Recorder {})
+  queue.push(1, priority: 1)
+  renewed = queue.push(2, priority: 5)
+  queue.push(3, priority: 9)
+  queue.change_priority(renewed, 9)
+  seven = swap_waiting(edit queue, renewed, was: 2, now: 7)
+  expect queue.priority_of(seven) == 9
+  queue.push(4, priority: 6)
+  expect pop_all(edit queue) == [1, 4, 7, 3]
+}
+
+test "a swap's handle can swap, change and withdraw the new item" {
+  var queue = PriorityQueue<Recorder>.new(Recorder { items: [100] })
+  one = queue.push(1, priority: 10)
+  two = queue.push(2, priority: 20)
+  three = swap_waiting(edit queue, one, was: 1, now: 3)
+  four = swap_waiting(edit queue, three, was: 3, now: 4)
+  expect queue.structure().items[0] == 100 and queue.structure().items.sorted() == [2, 4, 100]
+  expect queue.change_priority(four, 20) and queue.pop() == 4
+  five = swap_waiting(edit queue, two, was: 2, now: 5)
+  expect queue.withdraw(five) == 5
+  expect queue.into_structure().items == [100]
+}
+
+test "swapping an item that has left changes nothing, and gives the new one back" {
+  var queue = PriorityQueue<Recorder>.new(Recorder {})
+  popped = queue.push(1, priority: 1)
+  withdrawn = queue.push(2, priority: 2)
+  queue.push(3, priority: 3)
+  expect queue.pop() == 1 and queue.withdraw(withdrawn) == 2
+  before = copy queue.structure()
+  expect queue.swap(popped, 8) == :not_waiting(8) and queue.swap(withdrawn, 9) == :not_waiting(9)
+  expect queue.structure() == before and before.items == [3]
+}
+
+test "a handle is dead for good once its item is swapped out, even for an equal one" {
+  var queue = PriorityQueue<Recorder>.new(Recorder {}), dead = List<Handle>()
+  for _ in 0..3 {
+    var handle = queue.push(7, priority: 1)
+    for _ in 0..3 {
+      dead.push(handle)
+      handle = swap_waiting(edit queue, handle, was: 7, now: 7)
+      for stale in dead {
+        expect stale != handle and queue.priority_of(stale) is none
+        expect not queue.change_priority(stale, 5) and queue.withdraw(stale) is none
+        expect queue.swap(stale, 8) == :not_waiting(8)
+      }
+    }
+
+    expect queue.priority_of(handle) == 1 and pop_all(edit queue) == [7]
+    dead.push(handle)
+  }
+}
+
 fn change_one(priority: F64, is_popped_first: Bool) {
   var queue = PriorityQueue<Recorder, F64>.new(Recorder {})
   handle = queue.push(1, 0.5)
@@ -207,12 +291,14 @@ type Call =
   | change(Pick, SmallNumber)
   | raise(Pick, SmallNumber)
   | withdraw(Pick)
+  | swap(Pick)
 
 // Makes the calls on a queue and on a plain list, and compares them after each. The items are
-// numbered in the order of their pushes, and the list has the priority of each that's waiting.
+// numbered in the order that they enter, and the list has the priority of each that's waiting. Ties
+// go by `turns`, which has the item's own number unless it was swapped in.
 fn follow_calls(edit queue: PriorityQueue<Recorder>, calls: [Call]) -> List<Handle> {
   own = copy queue.structure().items
-  var handles = List<Handle>(), model = List<Int?>()
+  var handles = List<Handle>(), model = List<Int?>(), turns = List<Int>()
   for call in calls {
     if handles.is_empty() and call is not :push(_) { continue }
     match call {
@@ -220,10 +306,11 @@ fn follow_calls(edit queue: PriorityQueue<Recorder>, calls: [Call]) -> List<Hand
         handle = queue.push(model.size, priority)
         expect not handles.has(handle)
         handles.push(handle)
+        turns.push(model.size)
         model.push(priority)
       }
       :pop => {
-        leaving = waiting_in(model).min_by(waiting => (waiting.priority, waiting.item))?.item
+        leaving = waiting_in(model).min_by(waiting => (waiting.priority, turns[waiting.item]))?.item
         expect queue.pop() == leaving
         if leaving is some(item) { model[item] = none }
       }
@@ -237,6 +324,18 @@ fn follow_calls(edit queue: PriorityQueue<Recorder>, calls: [Call]) -> List<Hand
         item = model.size - 1 - pick % model.size
         expect queue.withdraw(handles[item]) == model[item].map(_ => item)
         model[item] = none
+      }
+      :swap(pick) => {
+        item = model.size - 1 - pick % model.size
+        if model[item].take() is some(priority) {
+          handle = swap_waiting(edit queue, handles[item], was: item, now: model.size)
+          expect not handles.has(handle)
+          handles.push(handle)
+          turns.push(turns[item])
+          model.push(priority)
+        } else {
+          expect queue.swap(handles[item], model.size) == :not_waiting(model.size)
+        }
       }
     }
 
@@ -268,14 +367,16 @@ test "calls with handles agree with a plain list" (own: List<Int>, calls: List<C
 }
 
 test "so does a long run that's mostly renewals" (seed: u64) {
+  swap_share = each(0, 4)
   var queue = PriorityQueue<Recorder>.new(Recorder {}), rng = random.new(seed)
   calls = List<Call>.filled_by(300, _ => {
-    match rng.below(12) {
+    match rng.below(12 + swap_share) {
       0 | 1 => :push([rng.below(10), rng.below(10)])
       2 | 3 => :pop
       4 => :withdraw(rng.below(31))
       5 => :change(rng.below(31), rng.below(10))
-      else => :raise(rng.below(31), rng.below(4))
+      6..=11 => :raise(rng.below(31), rng.below(4))
+      else => :swap(rng.below(31))
     }
   })
 
@@ -295,6 +396,26 @@ test "another queue's handle is dead or names a waiting item, and never panics" 
     expect queue.change_priority(handle, 5) == is_waiting
     expect (queue.withdraw(handle) is not none) == is_waiting
     expect queue.structure().items.size == queue.size() == size - Int(is_waiting)
+  }
+}
+
+test "a swap with another queue's handle loses no item, and never panics" (
+  theirs: List<Call>,
+  ours: List<Call>,
+) {
+  var other = PriorityQueue<Recorder>.new(Recorder {})
+  var queue = PriorityQueue<Recorder>.new(Recorder {})
+  _ = follow_calls(edit queue, ours)
+  for handle in follow_calls(edit other, theirs) {
+    before = queue.structure().items + [-1]
+    is_waiting = queue.priority_of(handle) is not none
+    outcome = queue.swap(handle, -1)
+    expect (outcome is :swapped(_, _)) == is_waiting
+    returned = match outcome {
+      :swapped(item, _) | :not_waiting(item) => item
+    }
+
+    expect (queue.structure().items + [returned]).sorted() == before.sorted()
   }
 }
 
