@@ -229,6 +229,23 @@ test "a handle is dead for good once its item is swapped out, even for an equal 
   }
 }
 
+test "swapping the item that was just pushed takes one rollback and one addition, each time" {
+  var queue = PriorityQueue<Recorder>.new(Recorder {})
+  handles = List.filled_by(10, item => queue.push(item, priority: item))
+  for item in each(0, 1, 10)..10 { queue.change_priority(handles[item], 20 + item) }
+  var handle = queue.push(100, priority: each(-1, 0, 5, 10, 25, 99))
+  before = copy queue.structure()
+  for swaps in 1..=3 {
+    handle = swap_waiting(edit queue, handle, was: 99 + swaps, now: 100 + swaps)
+    expect queue.structure().total_additions() == before.total_additions() + swaps
+    expect queue.structure().rollbacks == before.rollbacks + swaps
+  }
+
+  expect queue.withdraw(handle) == 103
+  expect queue.structure().total_additions() == before.total_additions() + 3
+  expect queue.structure().rollbacks == before.rollbacks + 4
+}
+
 fn change_one(priority: F64, is_popped_first: Bool) {
   var queue = PriorityQueue<Recorder, F64>.new(Recorder {})
   handle = queue.push(1, 0.5)
@@ -419,6 +436,25 @@ test "a swap with another queue's handle loses no item, and never panics" (
   }
 }
 
+test "a swap costs no more than a withdrawal and a push, and its item counts as just pushed" (
+  calls: List<Call>,
+) {
+  var queue = PriorityQueue<Recorder>.new(Recorder {})
+  for item, handle in follow_calls(edit queue, calls) {
+    priority: Int = queue.priority_of(handle) else continue
+    var by_hand = copy queue
+    by_hand.withdraw(handle)
+    by_hand.push(-1, priority)
+    new_handle = swap_waiting(edit queue, handle, was: item, now: -1)
+    additions = queue.structure().total_additions()
+    expect additions <= by_hand.structure().total_additions()
+
+    expect queue.swap(handle, -2) == :not_waiting(-2)
+    _ = swap_waiting(edit queue, new_handle, was: -1, now: -2)
+    expect queue.structure().total_additions() == additions + 1
+  }
+}
+
 // Handles mustn't cost a program that ignores them any additions.
 table Pattern | additions_before_handles: Int {
   rising      | 38_168
@@ -484,5 +520,14 @@ test "a steady turnover and many renewals need no more memory" {
     expect queue.change_priority(lasting, time + 100) and queue.change_priority(passing, time + 5)
     expect queue.pop() == 1 and queue.withdraw(passing) == 2
     expect passing.slot < 3 and queue.line.raised.size <= 3
+  }
+}
+
+test "many swaps need no more memory" {
+  var queue = PriorityQueue<Recorder>.new(Recorder {})
+  var handles = List.filled_by(3, item => queue.push(item, priority: item))
+  for item in 0..500 {
+    handles[item % 3] = swap_waiting(edit queue, handles[item % 3], was: item, now: item + 3)
+    expect handles[item % 3].slot < 3 and queue.swap_counts.size <= 3
   }
 }

@@ -135,6 +135,28 @@ fn push_and_withdraw() {
   check(queue.size() == lease_count and queue.lowest_priority() == 0, "the queue has changed")
 }
 
+fn push_and_swap() {
+  last = lease_count + call_count
+  var queue = PriorityQueue<Tally>.new(Tally.new(last + 1))
+  for item in 0..lease_count { queue.push(item, priority: item) }
+  var handle = queue.push(lease_count, priority: 50_000)
+  for item in lease_count..last {
+    :swapped(left, new_handle) = queue.swap(handle, item + 1) else panic("a swap was refused")
+    check(left == item, "the wrong item was swapped")
+    handle = new_handle
+  }
+
+  additions = queue.structure().additions() - (lease_count + 1)
+  check(additions == call_count, "a swap didn't take one addition")
+  check(queue.structure().rollbacks == call_count, "a swap didn't take one rollback")
+  for item in 0..lease_count {
+    check(queue.pop() == item, "a pop is wrong")
+    if item == 50_000 { check(queue.pop() == last, "the new item lost its turn") }
+  }
+
+  check(queue.is_empty(), "an item was repeated")
+}
+
 // Which lease is renewed next.
 type Choice = in_turn | in_reverse | scattered | same | ruler
 
@@ -260,6 +282,7 @@ fn main() {
 
   check_time("a million renewals", renew_and_drain)
   check_time("a million pushes, each withdrawn at once", push_and_withdraw)
+  check_time("a million swaps of the item that was just pushed", push_and_swap)
   for choice in Choice.all {
     for delay in Delay.all {
       for gap in [3, lease_count] {
