@@ -33,7 +33,10 @@ pub type PriorityQueue<S: Undoable + Owned, Priority: Ordered + Owned = Int> {
   claim every waiting in @line.items() { waiting.rank.arrival < @next_arrival }
   // So no handle is given twice.
   claim every pub method { @next_arrival >= old @next_arrival }
-  // No other call alters a waiting item's handle.
+  claim every pub method {
+    every slot: Size { @swap_count(slot) >= (old self).swap_count(slot) }
+  }
+  // Only a swap alters which handle goes with a place in line.
   claim every pub method except [swap] { @swap_counts == old @swap_counts }
 
 // Starts an empty queue. Whatever the structure already holds stays in it.
@@ -200,15 +203,45 @@ pub fn PriorityQueue.withdraw(edit self, handle: Handle) -> ignorable S.Item? {
 // then dead, so keep the one that's returned. This may redo every addition, each time. But an item
 // that was just pushed or swapped in only takes one rollback and one addition.
 pub fn PriorityQueue.swap(edit self, handle: Handle, take item: S.Item) -> Swap<S.Item> {
+  claim (result is :swapped(_, _)) == (old self).is_waiting(handle)
+  claim not @is_waiting(handle) and @size() == (old self).size()
+  claim if result is :not_waiting(unused) {
+    identical(unused, old item) and identical(self, old self)
+  }
+
+  claim if result is :swapped(left, given) {
+    @has_given(given) and not (old self).has_given(given) and any was in (old self).items() {
+      (old self).handle_of(was) == handle
+        and identical(was.item, left)
+        and is_permutation(
+          @items() + [was],
+          (old self).items() + [Waiting { ..was, item: old item }],
+        )
+        and @handle_of(was) == given
+    }
+  }
+
+  claim if result is :swapped(_, given) { @is_waiting(given) and @reaches_only(given, old item) }
+
+  // Every other item keeps its handle.
+  claim every other in (old self).items() {
+    (old self).handle_of(other) == handle or @handle_of(other) == (old self).handle_of(other)
+  }
+
   at = @find(handle) else return :not_waiting(item)
   @swap_counts.grow_to(handle.slot + 1, 0)
-  @swap_counts[handle.slot] += 1
+  @swap_counts[handle.slot] = handle.swap_count.checked_add(1) else too_many_swaps()
 
   Waiting { item: left, rank, .. } = @line.remove(at)
   @line.push(item, rank)
   @line.settle()
+  spec before = (old self).items()
+  proof one_replaced(@line.items(), before, at, Waiting { ..before[at], item: old item })
   :swapped(left, @handle_for(handle.slot, handle.arrival))
 }
+
+// This has a name so that proved.stet can claim that it's a swap's only panic.
+internal fn too_many_swaps() -> never { panic("a priority queue has had 2^63 swaps") }
 
 // Removes every item, and returns the structure as it was given.
 pub fn PriorityQueue.into_structure(take self) -> S { (take @line.stack).into_structure() }

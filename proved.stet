@@ -165,14 +165,23 @@ pub fn first_to_leave(pile: Pile, first: F64, second: F64) -> Int? {
   queue.pop()
 }
 
-pub type Call = push(Int, Int) | pop | change(Handle, Int) | withdraw(Handle)
+pub type Call = push(Int, Int) | pop | change(Handle, Int) | withdraw(Handle) | swap(Handle, Int)
 
-fn make_call(edit queue: PriorityQueue<Pile>, call: Call) {
+// No call makes a handle that was given before it reach a different item.
+fn make_call(edit queue: PriorityQueue<Pile>, call: Call, earlier: Handle) {
+  proved require queue.has_given(earlier)
+  claim queue.has_given(earlier)
+  claim if queue.is_waiting(earlier) { (old queue).is_waiting(earlier) }
+  claim every item: Int {
+    if (old queue).reaches_only(earlier, item) { queue.reaches_only(earlier, item) }
+  }
+
   match call {
     :push(item, priority) => _ = queue.push(item, priority)
     :pop => _ = queue.pop()
     :change(handle, priority) => _ = queue.change_priority(handle, priority)
     :withdraw(handle) => _ = queue.withdraw(handle)
+    :swap(handle, item) => _ = queue.swap(handle, item)
   }
 }
 
@@ -190,10 +199,60 @@ pub fn withdraw_later(
   for call in calls {
     invariant queue.has_given(handle) and queue.reaches_only(handle, item)
 
-    make_call(edit queue, call)
+    make_call(edit queue, call, handle)
   }
 
   queue.withdraw(handle)
+}
+
+// The same goes for the handle that a swap gives.
+pub fn withdraw_after_swap(
+  edit queue: PriorityQueue<Pile>,
+  old_handle: Handle,
+  item: Int,
+  calls: [Call],
+) -> Int? {
+  claim result is none or result == item
+  claim if calls.is_empty() and (old queue).is_waiting(old_handle) { result == item }
+
+  :swapped(_, handle) = queue.swap(old_handle, item) else return none
+  for call in calls {
+    invariant queue.has_given(handle) and queue.reaches_only(handle, item)
+
+    make_call(edit queue, call, handle)
+  }
+
+  queue.withdraw(handle)
+}
+
+// No swap changes the queue's size, or when its next item is due.
+pub fn swap_any(edit queue: PriorityQueue<Pile>, handle: Handle, item: Int) {
+  claim queue.size() == (old queue).size()
+  claim queue.lowest_priority() == (old queue).lowest_priority()
+
+  _ = queue.swap(handle, item)
+}
+
+// A corrected item neither loses its turn nor jumps the line, even in a tie. Here 1 or 2 is
+// swapped for 3, which leaves first just when `first_to_leave` gives the item that it replaced.
+pub fn first_to_leave_after_swap(pile: Pile, first: F64, second: F64, swaps_first: Bool) -> Int? {
+  claim if swaps_first {
+    result == if second < first { 2 } else { 3 }
+  }
+
+  claim if not swaps_first {
+    result == if second < first { 3 } else { 1 }
+  }
+
+  var queue = PriorityQueue<Pile, F64>.new(pile)
+  one = queue.push(1, first)
+  two = queue.push(2, second)
+  outcome = queue.swap(if swaps_first { one } else { two }, 3)
+
+  // The item that wasn't swapped is still waiting.
+  prove outcome is :swapped(left, _) and left == if swaps_first { 1 } else { 2 }
+  prove queue.is_waiting(if swaps_first { two } else { one })
+  queue.pop()
 }
 
 // Once a handle's item has left, no calls bring the handle back to life.
@@ -204,7 +263,7 @@ pub fn stay_dead(edit queue: PriorityQueue<Pile>, handle: Handle, calls: [Call])
   for call in calls {
     invariant queue.has_given(handle) and not queue.is_waiting(handle)
 
-    make_call(edit queue, call)
+    make_call(edit queue, call, handle)
   }
 }
 
@@ -228,6 +287,7 @@ pub fn use_list_priorities(
   }
 
   _ = queue.priority_of(handle)
+  _ = queue.swap(handle, 2)
   queue.withdraw(handle)
   _ = queue.lowest_priority()
   queue.pop()
@@ -253,6 +313,13 @@ pub fn use_priority_queue(take queue: PriorityQueue<Pile>, call: Call?) -> Pile 
   if call is some(:change(handle, priority)) { queue.change_priority(handle, priority) }
   if call is some(:withdraw(handle)) { queue.withdraw(handle) }
   queue.into_structure()
+}
+
+pub fn use_swap(edit queue: PriorityQueue<Pile>, handle: Handle, item: Int) {
+  claim never panics except [rollback.too_many_swaps]
+  claim terminates
+
+  _ = queue.swap(handle, item)
 }
 
 pub fn look_up(queue: PriorityQueue<Pile>, handle: Handle) -> Int? {
