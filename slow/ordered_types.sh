@@ -63,7 +63,18 @@ fn renew_and_withdraw(priorities: [KIND]) -> Int? {
   queue.withdraw(handle)
 }
 
+fn swap_and_pop(priorities: [KIND]) -> Int? {
+  claim if priorities.size == 1 { result == 2 }
+
+  [priority] = priorities else return none
+  var queue = PriorityQueue<Pile, KIND>.new(Pile {})
+  handle = queue.push(1, priority)
+  _ = queue.swap(handle, 2)
+  queue.pop()
+}
+
 fn main() {
+  Console.print("{swap_and_pop([]) else 0}")
   Console.print("{sizes([], [])} {first_to_leave([]) else 0} {renew_and_withdraw([]) else 0}")
 }
 STET

@@ -88,6 +88,18 @@ fn renew_and_withdraw<Priority: Ordered + Owned>(priority_for: fn(Int) -> Priori
   "{names.get(ann) else "nobody"} {is_later} {withdrawn.name} {popped.name} {left}"
 }
 
+// A ticket can't be copied, so the one that a dead handle turns away has to come back.
+fn change_names() -> Text {
+  var tickets = PriorityQueue<Door>.new(Door {})
+  ann = tickets.push(Ticket { name: "ann" }, 1)
+  tickets.push(Ticket { name: "bo" }, 1)
+  :swapped(left, cy) = tickets.swap(ann, Ticket { name: "cy" }) else return "not swapped"
+  :not_waiting(unused) = tickets.swap(ann, Ticket { name: "di" }) else return "swapped twice"
+  _ = tickets.swap(cy, unused)
+  popped = tickets.pop() else return "empty"
+  "{left.name} {popped.name} {tickets.structure().guests.list()}"
+}
+
 // This claim rests on the package's.
 fn oldest_of(first: Text, second: Text) -> Text? {
   claim result == first
@@ -134,6 +146,7 @@ fn main() {
   Console.print(first_to_leave<[F64; 2]>([0.5, 2.0], [0.5, 1.0]))
   Console.print(renew_and_withdraw<Moment>(hours => now + 1h * hours))
   Console.print(renew_and_withdraw<Text>(row => "row {row}"))
+  Console.print(change_names())
   Console.print(oldest_of("ann", "bo") else "nobody")
   questions = [Question<Text> { at: 2, about: "late" }, Question<Text> { at: 1, about: "early" }]
   Console.print(numbered(questions).join(", "))
@@ -159,6 +172,7 @@ bo [ann host] [host]
 bo [ann host] [host]
 ann true bo cy [ann]
 ann true bo cy [ann]
+ann di [bo]
 ann
 late 2, early 1
 true false

@@ -41,6 +41,16 @@ pub fn extend_or_end<S: Undoable + Owned>(
   }
 }
 
+pub fn correct<S: Undoable + Owned>(
+  edit leases: PriorityQueue<S>,
+  lease: Handle,
+  take item: S.Item,
+) -> rollback.Swap<S.Item> {
+  claim leases.size() == (old leases).size() and leases.priority_of(lease) is none
+
+  leases.swap(lease, item)
+}
+
 pub fn measure_at<S: Undoable>(
   edit structure: S,
   lifetimes: [Lifetime<S.Item>],
