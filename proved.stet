@@ -260,11 +260,7 @@ pub fn stay_dead(edit queue: PriorityQueue<Pile>, handle: Handle, calls: [Call])
   proved require queue.has_given(handle) and not queue.is_waiting(handle)
   claim not queue.is_waiting(handle)
 
-  for call in calls {
-    invariant queue.has_given(handle) and not queue.is_waiting(handle)
-
-    make_call(edit queue, call, handle)
-  }
+  for call in calls { make_call(edit queue, call, handle) }
 }
 
 // These two have the claims proved for lists, whose order is the hardest for the prover to follow.

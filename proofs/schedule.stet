@@ -232,6 +232,7 @@ proof fn earlier_times_come_first<Time: Ordered>(times: [Time], limit: Time) {
   prove every turn in 1..times.size {
     if times[turn] < limit { times[turn - 1] < limit }
   } by {
+    // That importer needs this lemma too.
     times_are_transitive(times[turn - 1], times[turn], limit)
   }
 }
