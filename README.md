@@ -64,6 +64,20 @@ test "one lease is renewed, and another is withdrawn" {
   expect leases.withdraw(office) == 90
   expect leases.structure().highest() == 70 and leases.priority_of(office) is none
 }
+
+test "a bid is corrected, and keeps its turn" {
+  var bids = PriorityQueue<Auction>.new(Auction {})
+  mistaken = bids.push(900, priority: 10)
+  bids.push(70, priority: 10)
+
+  // The old handle dies with its item, so keep the new one.
+  :swapped(was, corrected) = bids.swap(mistaken, 90) else panic("the bid had already left")
+  expect was == 900 and bids.structure().highest() == 90
+  expect bids.priority_of(corrected) == 10 and bids.priority_of(mistaken) is none
+
+  expect bids.pop() == 90
+  expect bids.swap(corrected, 95) == :not_waiting(95)
+}
 ```
 
 demo/ does all three with a union-find: `stet build demo/main.stet -o tmp/demo && tmp/demo`.
@@ -90,19 +104,21 @@ demo/ does all three with a union-find: `stet build demo/main.stet -o tmp/demo &
 Equal priorities leave oldest first. A priority is an Int unless you name another ordered type, as in `PriorityQueue<Auction, Moment>`. To remove the highest number first, negate it. The cost of `pop` is amortized, so a single call may add every item again, or a few times over if priorities have changed.
 
 ### Handles
-A `Handle` names one push on a `PriorityQueue`. You can copy it, compare it with `==`, and keep it in a Map as a key or a value.
+A `Handle` names one item that was pushed or swapped into a `PriorityQueue`. You can copy it, compare it with `==`, and keep it in a Map as a key or a value.
 
 | Call | What it does | If the item has left |
 |-|-|-|
 | `priority_of(handle)` | Returns the item's present priority, in constant time | Returns none |
 | `change_priority(handle, priority)` | Raises or lowers its priority, and returns true. It keeps its handle, and its age in a tie | Returns false |
 | `withdraw(handle)` | Removes it from the queue and the structure, and returns it | Returns none |
+| `swap(handle, item)` | Replaces it, in the queue and the structure, with an item that takes over its present priority and its age in a tie. Returns a `Swap`, which is `:swapped(old_item, new_handle)` | Returns `:not_waiting(item)` |
 
-- Once an item is popped or withdrawn, its handle is dead for good, and these calls change nothing.
+- Once an item is popped, withdrawn or swapped out, its handle is dead for good, and these calls change nothing.
 - Renewing is cheap. Any mix of pushes, pops and changes that don't lower a priority averages O(log n) additions a call.
 - **Withdrawing an item or lowering its priority may cost in proportion to the queue's size, every time.** But withdrawing the item that you've just pushed takes one rollback and no addition.
+- **A swap may cost as much as a withdrawal and a push, so it too may cost in proportion to the queue's size, every time.** But swapping the item that you've just pushed takes one rollback and one addition, and the new item then counts as just pushed.
 - **Use a handle only with the queue that gave it.** Another queue's handle isn't detected. It won't cause a panic, but it may count as dead or as naming some waiting item.
-- Memory follows the most items that waited at once, however many pushes and changes there have been.
+- Memory follows the most items that waited at once, however many pushes, changes and swaps there have been.
 
 ## Speed
 With a million items and a structure that does next to nothing, a timeline of a million questions takes about 0.7 s, a queue 0.06 s and a priority queue 0.3 s. Each makes 8 to 18 additions an item, and needs linear memory. A renewal takes about as long as a pop and a push. To measure it: `stet build bench/main.stet -o tmp/bench && tmp/bench`.
@@ -118,9 +134,10 @@ On a timeline:
 In the queues:
 - The additions that a queue has on record as standing in the structure are exactly its items.
 - `Queue.pop` removes the oldest item. `PriorityQueue.pop` removes the one whose present priority is lowest, and the oldest if several tie. Each returns none only when its queue is empty, and neither `push` nor `pop` loses or repeats another item. `size`, `is_empty` and `lowest_priority` are right.
-- Each push gives a handle that its queue has never given before. After any calls, it reaches that item or nothing. It's dead once the item is popped or withdrawn, and no calls revive it.
+- Each push or swap gives a handle that its queue has never given before. After any calls, it reaches that item or nothing. It's dead once the item is popped, withdrawn or swapped out, and no calls revive it.
 - `priority_of` gives the present priority of the handle's item, `change_priority` changes just that, and `withdraw` removes and returns just that item. Each finds the item exactly when it's still waiting, and otherwise changes nothing. No call loses or repeats another item, or alters its priority, age or handle.
-- `Queue.push`, `lowest_priority`, and each queue's `pop` and `into_structure`, end without a panic. So do the three calls that take a handle, even another queue's, apart from a change to NaN.
+- `swap` swaps exactly when the handle's item is waiting, and otherwise changes nothing and gives the new item back. It returns the old item, and the new one has its priority and age, which are all that `pop` goes by. Every other item keeps its priority, age and handle, and the size and lowest priority stay the same.
+- `Queue.push`, `lowest_priority`, and each queue's `pop` and `into_structure`, end without a panic. So do the four calls that take a handle, even another queue's, apart from a change to NaN and an overflow in the count of swaps.
 - The search for how many items `PriorityQueue.pop` has to sort gives the first power of two that's enough, or else all of them. The costs rest on that, but aren't proved themselves.
 
 ### Where the proofs stop
@@ -134,8 +151,9 @@ In the queues:
 - That an item that no question would see is never added.
 - That the queries see the right items, and the limit on additions holds, on a timeline whose query fails.
 - That the structure itself, after calls of a queue, holds what it began with and exactly the queue's items, and that `into_structure` gives it back as it was. The two halves of this are proved, as above, but no claim joins them.
-- How many additions the queues make, and how the time of all three grows. test/costs.stet runs 131,072 items through 42 patterns of calls, priorities and times. It also runs 100,000 leases through 40 mixes of renewals, pops and pushes, and withdraws a million items that were just pushed. Memory use isn't tested, beyond a check that a priority queue reuses its room for handles and renewals.
+- That an item that's swapped in leaves in the old one's turn through a whole run of calls. It's proved of each call, as above, and from push to pop only for a queue of two items.
+- How many additions the queues make, and how the time of all three grows. test/costs.stet runs 131,072 items through 42 patterns of calls, priorities and times. It also runs 100,000 leases through 40 mixes of renewals, pops and pushes, withdraws a million items that were just pushed, and swaps a million more. Memory use isn't tested, beyond a check that a priority queue reuses its room for handles, renewals and swaps.
 - Other types of time and priority, and use from another project. test/importer.sh runs the example above, and proves and builds a program that imports the package. test/library.sh proves a generic library that does. slow/ordered_types.sh proves an importer for each of 16 ordered types. The gate doesn't run it, so run it when you change a proof.
 
 ### What's checked at run time
-A NaN priority is checked for on every `push` and `change_priority`, and panics, even if the item has left. So does a priority queue's count of pushes, if it passes 2⁶³.
+A NaN priority is checked for on every `push` and `change_priority`, and panics, even if the item has left. So does a priority queue's count of pushes or of swaps, if it passes 2⁶³.
