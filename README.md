@@ -131,28 +131,26 @@ On a timeline:
 - For each of its lifetimes, an item is added at most twice for each binary digit in the number of questions.
 - It ends, and doesn't panic. The proof leaves out running out of stack, in a recursion that halves the questions each time.
 
-In the queues:
-- The additions that a queue has on record as standing in the structure are exactly its items.
+In the queues, the proofs are about which items a queue has. That your structure holds those same items is only tested.
 - `Queue.pop` removes the oldest item. `PriorityQueue.pop` removes the one whose present priority is lowest, and the oldest if several tie. Each returns none only when its queue is empty, and neither `push` nor `pop` loses or repeats another item. `size`, `is_empty` and `lowest_priority` are right.
 - Each push or swap gives a handle that its queue has never given before. After any calls, it reaches that item or nothing. It's dead once the item is popped, withdrawn or swapped out, and no calls revive it.
 - `priority_of` gives the present priority of the handle's item, `change_priority` changes just that, and `withdraw` removes and returns just that item. Each finds the item exactly when it's still waiting, and otherwise changes nothing. No call loses or repeats another item, or alters its priority, age or handle.
 - `swap` swaps exactly when the handle's item is waiting, and otherwise changes nothing and gives the new item back. It returns the old item, and the new one has its priority and age, which are all that `pop` goes by. Every other item keeps its priority, age and handle, and the size and lowest priority stay the same.
-- `Queue.push`, `lowest_priority`, and each queue's `pop` and `into_structure`, end without a panic. So do the four calls that take a handle, even another queue's, apart from a change to NaN and an overflow in the count of swaps.
-- The search for how many items `PriorityQueue.pop` has to sort gives the first power of two that's enough, or else all of them. The costs rest on that, but aren't proved themselves.
+- `Queue.push`, `lowest_priority`, and each queue's `pop` and `into_structure`, end without a panic. So do the four calls that take a handle, even another queue's, apart from a change to NaN and an overflow in the count of swaps. That `PriorityQueue.push` doesn't panic is only tested.
 
 ### Where the proofs stop
-- Generic code is proved for the types that this project gives it: Ints, floats and lists of floats as times and priorities, a record as a time, and its own structures and queries. What a structure really holds, and that nothing panics, are proved for a plain list of Ints with Int times, in proved.stet. No proof can show that your `roll_back` undoes your `add`, or that your code doesn't panic.
-- What the structure holds on a timeline is claimed of the inner function `answer_in_turn`, which can be given a way to look into the list. proved.stet shows that `answer_timeline` passes it the same structure and lists, and does nothing more to the structure or the answers.
-- The claim about answers is for a query that changes nothing and uses no ports. It and the limit on additions say nothing of a timeline whose query fails.
-- The queues' claims are about their undo stack's record of the items. Only the stack can change the structure, and proved.stet shows that the list matches that record after any pushes and pops, and that emptying the stack gives the list back as it was. No claim says that those are the only ways to change the stack, so a new function in undo_stack.stet needs a place in that proof too.
+- Generic code is proved for the types that this project gives it: Ints, floats and lists of floats as times and priorities, a record as a time, and its own structures and queries. What's said above about a structure's contents and about panics is proved for a plain list of Ints, with Int times and priorities, in proved.stet. No proof can show that your `roll_back` undoes your `add`, or that your code doesn't panic.
+- What the structure holds on a timeline is proved of `answer_in_turn`, the inner function that does the work. proved.stet shows that `answer_timeline` passes it the same structure and lists, and does nothing more to the structure or the answers.
+- A timeline's answers are proved for a query that changes nothing and uses no ports. If the query fails, neither the answers nor the limit on additions is proved.
+- A queue keeps a record of its additions, in undo_stack.stet. One proof shows that the record is exactly the queue's items. Another shows that the structure follows the record as entries are pushed and popped, and ends as it began when they're all gone. No claim joins the two, or says that nothing else changes the record, so a new function in undo_stack.stet needs a place in proved.stet too.
 
 ### What's only tested
 - That the query is called once for each question, earliest first and in listed order on a tie, and that its failure stops the timeline and is passed on.
 - That an item that no question would see is never added.
 - That the queries see the right items, and the limit on additions holds, on a timeline whose query fails.
-- That the structure itself, after calls of a queue, holds what it began with and exactly the queue's items, and that `into_structure` gives it back as it was. The two halves of this are proved, as above, but no claim joins them.
+- That the structure itself, after calls of a queue, holds what it began with and exactly the queue's items, and that `into_structure` gives it back as it was.
 - That an item that's swapped in leaves in the old one's turn through a whole run of calls. It's proved of each call, as above, and from push to pop only for a queue of two items.
-- How many additions the queues make, and how the time of all three grows. test/costs.stet runs 131,072 items through 42 patterns of calls, priorities and times. It also runs 100,000 leases through 40 mixes of renewals, pops and pushes, withdraws a million items that were just pushed, and swaps a million more. Memory use isn't tested, beyond a check that a priority queue reuses its room for handles, renewals and swaps.
+- How many additions the queues make, and how the time of timelines and queues grows. test/costs.stet runs 131,072 items through 42 patterns of calls, priorities and times. It also runs 100,000 leases through 40 mixes of renewals, pops and pushes, withdraws a million items that were just pushed, and swaps a million more. Memory use isn't tested, beyond a check that a priority queue reuses its room for handles, renewals and swaps.
 - Other types of time and priority, and use from another project. test/importer.sh runs the example above, and proves and builds a program that imports the package. test/library.sh proves a generic library that does. slow/ordered_types.sh proves an importer for each of 16 ordered types. The gate doesn't run it, so run it when you change a proof.
 
 ### What's checked at run time
