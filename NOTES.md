@@ -12,6 +12,7 @@ None.
 6. After a timeline, my structure is as it was, even if my query failed.
 7. In the queue that gave it, a handle only ever reaches the item whose push or swap gave it, and reaches nothing once that item has left. So a swap ends the old item's handle.
 8. After a swap, my structure holds the new item in place of the old one, and every other item as before.
+9. A copy of a queue is a queue of its own, and nothing that I do to either changes the other. A handle that was given before the copy works in each, and reaches only that queue's own item. One that either gives afterward is another queue's handle to the other, even if the copy takes the original's place.
 
 ## Other rules
 - Live removal of an arbitrary item is by its handle in a priority queue, with no promise of a logarithmic cost.

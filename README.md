@@ -120,6 +120,12 @@ A `Handle` names one item that was pushed or swapped into a `PriorityQueue`. You
 - **Use a handle only with the queue that gave it.** Another queue's handle isn't detected. It won't cause a panic, but it may count as dead or as naming some waiting item.
 - Memory follows the most items that waited at once, however many pushes, changes and swaps there have been.
 
+### Copies
+A copy of a queue is a queue of its own, with its own copy of your structure, so nothing that you do to one changes the other. That can't cover what your structure keeps outside itself, behind a port or in a `shared type`.
+- A handle that was given before the copy works in each, and reaches only that queue's own item.
+- A handle that either gives afterward, by a push or a swap, is another queue's handle to the other, even if the copy takes the original's place.
+- **When you go back to a saved copy, drop every handle that was given since you made it.** They aren't detected, and may reach the wrong item. If you keep your handles in a Map, save and restore it along with the queue.
+
 ## Speed
 With a million items and a structure that does next to nothing, a timeline of a million questions takes about 0.7 s, a queue 0.06 s and a priority queue 0.3 s. Each makes 8 to 18 additions an item, and needs linear memory. A renewal takes about as long as a pop and a push. To measure it: `stet build bench/main.stet -o tmp/bench && tmp/bench`.
 

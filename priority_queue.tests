@@ -246,6 +246,22 @@ test "swapping the item that was just pushed takes one rollback and one addition
   expect queue.structure().rollbacks == before.rollbacks + 4
 }
 
+test "a saved copy keeps its items and their handles, and can take the original's place" {
+  var queue = PriorityQueue<Recorder>.new(Recorder {})
+  handles = List.filled_by(3, item => queue.push(item, priority: 10 * item))
+  expect queue.pop() == 0
+  saved = copy queue
+  expect queue.withdraw(handles[1]) == 1
+  _ = swap_waiting(edit queue, handles[2], was: 2, now: 9)
+  expect saved.priority_of(handles[1]) == 10 and saved.priority_of(handles[2]) == 20
+  expect saved.structure().items.sorted() == [1, 2]
+
+  queue = saved
+  queue.push(3, priority: 30)
+  expect queue.withdraw(handles[0]) is none and queue.withdraw(handles[2]) == 2
+  expect pop_all(edit queue) == [1, 3]
+}
+
 fn change_one(priority: F64, is_popped_first: Bool) {
   var queue = PriorityQueue<Recorder, F64>.new(Recorder {})
   handle = queue.push(1, 0.5)
@@ -433,6 +449,37 @@ test "a swap with another queue's handle loses no item, and never panics" (
     }
 
     expect (queue.structure().items + [returned]).sorted() == before.sorted()
+  }
+}
+
+test "no calls change a copy, and each earlier handle reaches its own item there" (
+  earlier: List<Call>,
+  later: List<Call>,
+) {
+  var changed = PriorityQueue<Recorder>.new(Recorder {})
+  handles = follow_calls(edit changed, [Call.push([5])] + earlier)
+  priorities = handles.map(handle => changed.priority_of(handle).map(priority => Int(priority)))
+  structure = copy changed.structure()
+  var kept = copy changed
+  if each(false, true) { swap(edit changed, edit kept) }
+
+  for call in later {
+    match call {
+      :push(added) => for priority in added { changed.push(-1, priority) }
+      :pop => _ = changed.pop()
+      :change(pick, priority) | :raise(pick, priority) =>
+        _ = changed.change_priority(handles[pick % handles.size], priority)
+      :withdraw(pick) => _ = changed.withdraw(handles[pick % handles.size])
+      :swap(pick) => _ = changed.swap(handles[pick % handles.size], -1)
+    }
+  }
+
+  expect kept.structure() == structure
+  for item, handle in handles {
+    expect kept.priority_of(handle) == priorities[item]
+    expect kept.withdraw(handle) == priorities[item].map(_ => item)
+    has_stayed = changed.structure().items.has(item)
+    expect changed.withdraw(handle) == if has_stayed { item } else { none }
   }
 }
 

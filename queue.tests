@@ -52,6 +52,21 @@ test "a queue gives its structure back after any calls" (own: List<Int>, bursts:
   expect queue.into_structure().items == own
 }
 
+test "no calls change a copy of a queue" (bursts: List<Burst>) {
+  var queue = Queue.new(Recorder {})
+  for item in 0..3 { queue.push(item) }
+  queue.pop()
+  queue.push(3)
+  var saved = copy queue
+  for burst in bursts {
+    for item in 0..burst.pushes { queue.push(item) }
+    for _ in 0..burst.pops { queue.pop() }
+  }
+
+  expect saved.structure().items.sorted() == [1, 2, 3]
+  expect saved.pop() == 1 and saved.pop() == 2 and saved.pop() == 3 and saved.is_empty()
+}
+
 test "a queue adds each item a logarithmic number of times, whatever the order of calls" (
   bursts: List<Burst>,
 ) {
