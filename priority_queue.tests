@@ -548,6 +548,22 @@ test "renewing the item that's due makes a logarithmic number of additions, on a
   expect queue.structure().total_additions() <= 2 * size.bit_width() * 5 * size
 }
 
+test "withdrawing items oldest first costs what popping them does, and a swap adds one push" {
+  size = 200
+  swaps_first = each(false, true)
+  var queue = PriorityQueue<Recorder>.new(Recorder {})
+  var handles = List.filled_by(size, item => queue.push(item, priority: item))
+  for item in 0..size {
+    if swaps_first {
+      handles[item] = swap_waiting(edit queue, handles[item], was: item, now: item)
+    }
+
+    expect queue.withdraw(handles[item]) == item
+  }
+
+  expect queue.structure().total_additions() <= (2 + Int(swaps_first)) * size
+}
+
 test "renewals don't pile up to make one withdrawal cost more than a few times the size" {
   size = 1000
   var queue = PriorityQueue<Recorder>.new(Recorder {})

@@ -157,6 +157,40 @@ fn push_and_swap() {
   check(queue.is_empty(), "an item was repeated")
 }
 
+fn withdraw_oldest_first(priority_of: fn(Int) -> Int) {
+  var queue = PriorityQueue<Tally>.new(Tally.new(lease_count))
+  handles = List.filled_by(lease_count, item => queue.push(item, priority_of(item)))
+  var total = queue.structure().total()
+  for item, handle in handles {
+    check(queue.withdraw(handle) == item, "the wrong item was withdrawn")
+    total -= item
+    check(queue.structure().total() == total, "the structure holds the wrong items")
+  }
+
+  additions = queue.structure().additions() - lease_count
+  check(additions <= 40 * lease_count, "there were too many additions")
+}
+
+// A Tally has no negative items, so those that are swapped in count down from `last`.
+fn swap_and_withdraw_oldest() {
+  last = lease_count + 2 * call_count
+  var queue = PriorityQueue<Tally>.new(Tally.new(last + 1))
+  var handles = List.filled_by(lease_count, item => queue.push(item, priority: item))
+  for item in 0..call_count {
+    handles.push(queue.push(lease_count + item, priority: lease_count + item))
+    :swapped(left, handle) = queue.swap(handles[item], last - item) else panic("a swap was refused")
+    check(left == item, "the wrong item was swapped")
+    (rollbacks, held) = (queue.structure().rollbacks, queue.structure().totals.size)
+    check(queue.withdraw(handle) == last - item, "the wrong item was withdrawn")
+    check(queue.structure().rollbacks == rollbacks + 1, "a withdrawal didn't take one rollback")
+    check(queue.structure().totals.size == held - 1, "a withdrawal made additions")
+  }
+
+  additions = queue.structure().additions() - lease_count
+  check(additions <= 40 * 3 * call_count, "there were too many additions")
+  check(queue.size() == lease_count and queue.lowest_priority() == call_count, "the queue is wrong")
+}
+
 // Which lease is renewed next.
 type Choice = in_turn | in_reverse | scattered | same | ruler
 
@@ -283,6 +317,9 @@ fn main() {
   check_time("a million renewals", renew_and_drain)
   check_time("a million pushes, each withdrawn at once", push_and_withdraw)
   check_time("a million swaps of the item that was just pushed", push_and_swap)
+  check_time("withdrawals, oldest first", () => withdraw_oldest_first(item => item))
+  check_time("withdrawals, oldest first, all tied", () => withdraw_oldest_first(_ => 5))
+  check_time("a million swaps of the oldest item, each withdrawn at once", swap_and_withdraw_oldest)
   for choice in Choice.all {
     for delay in Delay.all {
       for gap in [3, lease_count] {
