@@ -564,6 +564,60 @@ test "withdrawing items oldest first costs what popping them does, and a swap ad
   expect queue.structure().total_additions() <= (2 + Int(swaps_first)) * size
 }
 
+test "after any calls, the next item to leave costs a pop to withdraw, and a push more to swap" (
+  calls: List<Call>,
+) {
+  var withdrawing = PriorityQueue<Recorder>.new(Recorder {})
+  handles = follow_calls(edit withdrawing, calls)
+  var popping = copy withdrawing
+  while popping.pop() is some(item) {
+    additions = popping.structure().total_additions()
+    var swapping = copy withdrawing
+    _ = swap_waiting(edit swapping, handles[item], was: item, now: -1)
+    expect swapping.structure().total_additions() <= additions + 1
+    expect withdrawing.withdraw(handles[item]) == item
+    expect withdrawing.structure().total_additions() == additions
+  }
+}
+
+type CheapCall = pop | withdraw_next | swap_next | renew_next | renew_any
+
+// The calls are made over and over, and an item that leaves is pushed again with a later deadline.
+test "any mix of cheap calls makes a logarithmic number of additions, on average" (
+  calls: [CheapCall; 4],
+  is_in_order: Bool,
+) {
+  size = 255
+  rounds = 100
+  var queue = PriorityQueue<Recorder, (Int, Int)>.new(Recorder {}), rng = random.new(1)
+  var deadlines = List<Int>.filled_by(size, item => item)
+  var handles = List.filled_by(size, item => queue.push(item, (deadlines[item], item)))
+  for turn in 0..rounds * calls.size {
+    call = calls[turn % calls.size]
+    (_, next) = queue.lowest_priority() else panic("every item is pushed again")
+    item = if call is :renew_any { rng.below(size) } else { next }
+    if call is not :swap_next {
+      deadlines[item] += if is_in_order { size } else { rng.below(2 * size) }
+    }
+
+    priority = (deadlines[item], item)
+    match call {
+      :pop | :withdraw_next => {
+        left = if call is :pop { queue.pop() } else { queue.withdraw(handles[item]) }
+        expect left == item
+        handles[item] = queue.push(item, priority)
+      }
+      :swap_next => {
+        :swapped(_, handle) = queue.swap(handles[item], item) else panic("{item} wasn't waiting")
+        handles[item] = handle
+      }
+      :renew_next | :renew_any => expect queue.change_priority(handles[item], priority)
+    }
+  }
+
+  expect queue.structure().total_additions() - size <= 2 * size.bit_width() * rounds * calls.size
+}
+
 test "renewals don't pile up to make one withdrawal cost more than a few times the size" {
   size = 1000
   var queue = PriorityQueue<Recorder>.new(Recorder {})
