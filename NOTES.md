@@ -13,9 +13,10 @@ None.
 7. In the queue that gave it, a handle only ever reaches the item whose push or swap gave it, and reaches nothing once that item has left. So a swap ends the old item's handle.
 8. After a swap, my structure holds the new item in place of the old one, and every other item as before.
 9. A copy of a queue is a queue of its own, and nothing that I do to either changes the other. A handle that was given before the copy works in each, and reaches only that queue's own item. One that either gives afterward is another queue's handle to the other, even if the copy takes the original's place.
+10. Withdrawing the item that's next to leave costs on average what a pop does, and swapping it what a pop and a push do. Any mix of these with pushes, pops and renewals averages a logarithmic number of additions a call.
 
 ## Other rules
-- Live removal of an arbitrary item is by its handle in a priority queue, with no promise of a logarithmic cost.
+- Live removal of an arbitrary item is by its handle in a priority queue, with no promise of a logarithmic cost unless it's next to leave or was just pushed.
 - An item is alive at the time that its life begins, and isn't at the time that it ends.
 - A query's failure is passed on unwrapped.
 - An item that's pushed or swapped in counts as just pushed, and so is withdrawn or swapped with one rollback, until the next push, pop, change, withdrawal or swap. A call with a dead handle doesn't count.

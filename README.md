@@ -6,8 +6,8 @@ Some structures can take an item and undo their latest addition, but can't remov
 |-|-|-|
 | Any item, at times that are known in advance | `answer_timeline` | At most 2 log₂ q + 2, for q questions |
 | The oldest item, live | `Queue` | O(log n), for up to n items at once |
-| The item with the lowest priority, live | `PriorityQueue` | O(log n) on average |
-| Any item, live, by its handle | `PriorityQueue` | O(n) |
+| The item with the lowest priority, live, by a pop or by its handle | `PriorityQueue` | O(log n) on average |
+| Any other item, live, by its handle | `PriorityQueue` | O(n) |
 
 Add it to your project with `stet add PATH_TO_THIS_FOLDER local/rollback`.
 
@@ -114,9 +114,9 @@ A `Handle` names one item that was pushed or swapped into a `PriorityQueue`. You
 | `swap(handle, item)` | Replaces it, in the queue and the structure, with an item that takes over its present priority and its age in a tie. Returns a `Swap`, which is `:swapped(old_item, new_handle)` | Returns `:not_waiting(item)` |
 
 - Once an item is popped, withdrawn or swapped out, its handle is dead for good, and these calls change nothing.
-- Renewing is cheap. Any mix of pushes, pops and changes that don't lower a priority averages O(log n) additions a call.
-- **Withdrawing an item or lowering its priority may cost in proportion to the queue's size, every time.** But withdrawing the item that you've just pushed takes one rollback and no addition.
-- **A swap may cost as much as a withdrawal and a push, so it too may cost in proportion to the queue's size, every time.** But swapping the item that you've just pushed takes one rollback and one addition, and the new item then counts as just pushed.
+- Pushes and pops are cheap, and so is renewing, which is any change that doesn't lower a priority. So is withdrawing or swapping the item that's next to leave: a withdrawal costs what its pop would, and a swap what a pop and a push would. Any mix of all these averages O(log n) additions a call.
+- Withdrawing the item that you've just pushed takes one rollback and no addition. Swapping it takes one rollback and one addition, and the new item then counts as just pushed.
+- **Withdrawing or swapping any other item, or lowering a priority, may cost in proportion to the queue's size, every time.** That includes an item that has the lowest priority, if an older one ties with it.
 - **Use a handle only with the queue that gave it.** Another queue's handle isn't detected. It won't cause a panic, but it may count as dead or as naming some waiting item.
 - Memory follows the most items that waited at once, however many pushes, changes and swaps there have been.
 

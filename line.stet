@@ -145,6 +145,19 @@ fn Line.remove(edit self, at: Size) -> Waiting<S.Item, Priority> {
   leaving
 }
 
+// Takes out any item. The one that's due first is sorted to the top, as it is for a pop, so that
+// those that are due after it are cheap to take out too.
+fn Line.withdraw(edit self, at: Size) -> Waiting<S.Item, Priority> {
+  proved require at < @size()
+  claim identical(result, (old self).items()[at])
+  claim is_permutation(@items() + [result], (old self).items())
+  claim @next_slot() == result.slot
+
+  slot = @slots.slot_at(at)
+  if at == @lowest_at() and at != @size() - 1 { @sort_top() }
+  @remove(@slots.position_of(slot))
+}
+
 // Only a rank that's lower than the one that the stack knows makes its item move.
 fn Line.set_rank(edit self, at: Size, take rank: Rank<Priority>) {
   proved require at < @size() and rank.arrival == @items()[at].rank.arrival

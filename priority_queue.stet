@@ -178,8 +178,9 @@ pub fn PriorityQueue.change_priority(
   true
 }
 
-// Removes a handle's item and returns it, or returns none if it has already left. This may redo
-// every addition, each time. But an item that was just pushed only takes one rollback.
+// Removes a handle's item and returns it, or returns none if it has already left. The item that's
+// next to leave costs what its pop would, and one that was just pushed only takes one rollback. Any
+// other may redo every addition, each time.
 pub fn PriorityQueue.withdraw(edit self, handle: Handle) -> ignorable S.Item? {
   claim (result is not none) == (old self).is_waiting(handle)
   claim not @is_waiting(handle)
@@ -193,15 +194,14 @@ pub fn PriorityQueue.withdraw(edit self, handle: Handle) -> ignorable S.Item? {
   }
 
   at = try @find(handle)
-  Waiting { item, .. } = @line.remove(at)
+  Waiting { item, .. } = @line.withdraw(at)
   @line.settle()
-  proof one_removed(@line.items(), (old self).items(), at)
   item
 }
 
 // Puts a new item in place of a handle's item, with its priority and its age. The old handle is
-// then dead, so keep the one that's returned. This may redo every addition, each time. But an item
-// that was just pushed or swapped in only takes one rollback and one addition.
+// then dead, so keep the one that's returned. It costs no more than a withdrawal and a push, so an
+// item that was just pushed or swapped in only takes one rollback and one addition.
 pub fn PriorityQueue.swap(edit self, handle: Handle, take item: S.Item) -> Swap<S.Item> {
   claim (result is :swapped(_, _)) == (old self).is_waiting(handle)
   claim not @is_waiting(handle) and @size() == (old self).size()
@@ -232,11 +232,9 @@ pub fn PriorityQueue.swap(edit self, handle: Handle, take item: S.Item) -> Swap<
   @swap_counts.grow_to(handle.slot + 1, 0)
   @swap_counts[handle.slot] = handle.swap_count.checked_add(1) else too_many_swaps()
 
-  Waiting { item: left, rank, .. } = @line.remove(at)
+  Waiting { item: left, rank, .. } = @line.withdraw(at)
   @line.push(item, rank)
   @line.settle()
-  spec before = (old self).items()
-  proof one_replaced(@line.items(), before, at, Waiting { ..before[at], item: old item })
   :swapped(left, @handle_for(handle.slot, handle.arrival))
 }
 

@@ -34,11 +34,6 @@ proof fn reordered_top<T: Exact>(beneath: [T], order: [T], lifted: [T]) {
   claim is_permutation(beneath + order.reversed(), beneath + lifted.reversed())
 }
 
-proof fn one_removed<T: Exact>(after: [T], before: [T], at: Int) {
-  require 0 <= at < before.size, is_permutation(after, before.without(at))
-  claim is_permutation(after + [before[at]], before)
-}
-
 proof fn one_replaced<T: Exact>(after: [T], before: [T], at: Int, changed: T) {
   require 0 <= at < before.size
   require is_permutation(after, before.with_item_at(at, changed))
