@@ -246,6 +246,19 @@ test "swapping the item that was just pushed takes one rollback and one addition
   expect queue.structure().rollbacks == before.rollbacks + 4
 }
 
+test "an item that was swapped in is withdrawn with one rollback, though the next was renewed" {
+  var queue = PriorityQueue<Recorder>.new(Recorder {})
+  two = queue.push(2, priority: 2)
+  one = queue.push(1, priority: 1)
+  queue.change_priority(two, 3)
+  nine = swap_waiting(edit queue, one, was: 1, now: 9)
+  before = copy queue.structure()
+  expect queue.withdraw(nine) == 9
+  expect queue.structure().rollbacks == before.rollbacks + 1
+  expect queue.structure().total_additions() == before.total_additions()
+  expect queue.lowest_priority() == 3 and queue.structure().items == [2]
+}
+
 test "a saved copy keeps its items and their handles, and can take the original's place" {
   var queue = PriorityQueue<Recorder>.new(Recorder {})
   handles = List.filled_by(3, item => queue.push(item, priority: 10 * item))

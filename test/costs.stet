@@ -191,6 +191,25 @@ fn swap_and_withdraw_oldest() {
   check(queue.size() == lease_count and queue.lowest_priority() == call_count, "the queue is wrong")
 }
 
+fn swap_and_withdraw_above_renewal() {
+  (first, second) = (lease_count, lease_count + 1)
+  var queue = PriorityQueue<Tally>.new(Tally.new(lease_count + 2))
+  handles = List.filled_by(lease_count, item => queue.push(item, priority: item))
+  pushed = queue.push(first, priority: -1)
+  queue.change_priority(handles[0], lease_count)
+  before_swap = queue.structure().additions()
+  :swapped(_, handle) = queue.swap(pushed, second) else panic("a swap was refused")
+  (additions, rollbacks) = (queue.structure().additions(), queue.structure().rollbacks)
+  check(additions - before_swap <= lease_count + 1, "the swap made too many additions")
+
+  check(queue.withdraw(handle) == second, "the wrong item was withdrawn")
+  check(queue.structure().additions() == additions, "the withdrawal made additions")
+  check(queue.structure().rollbacks == rollbacks + 1, "the withdrawal didn't take one rollback")
+  check(queue.lowest_priority() == 1, "the lowest priority was wrong")
+  for turn in 1..=lease_count { check(queue.pop() == turn % lease_count, "a pop is wrong") }
+  check(queue.is_empty(), "an item was repeated")
+}
+
 // Which lease is renewed next.
 type Choice = in_turn | in_reverse | scattered | same | ruler
 
@@ -320,6 +339,7 @@ fn main() {
   check_time("withdrawals, oldest first", () => withdraw_oldest_first(item => item))
   check_time("withdrawals, oldest first, all tied", () => withdraw_oldest_first(_ => 5))
   check_time("a million swaps of the oldest item, each withdrawn at once", swap_and_withdraw_oldest)
+  check_time("a swap and its withdrawal, above a renewed item", swap_and_withdraw_above_renewal)
   for choice in Choice.all {
     for delay in Delay.all {
       for gap in [3, lease_count] {
