@@ -515,6 +515,26 @@ test "a swap costs no more than a withdrawal and a push, and its item counts as 
   }
 }
 
+fn expect_one_rollback(take queue: PriorityQueue<Recorder>, handle: Handle) {
+  var expected = copy queue.structure()
+  expected.roll_back()
+  expect queue.withdraw(handle) == -1 and queue.structure() == expected
+}
+
+test "after any calls, an item that's pushed or swapped in is withdrawn by one rollback alone" (
+  calls: List<Call>,
+  priority: SmallNumber,
+) {
+  var queue = PriorityQueue<Recorder>.new(Recorder {})
+  for handle in follow_calls(edit queue, calls) {
+    var swapping = copy queue
+    if swapping.swap(handle, -1) is :swapped(_, newest) { expect_one_rollback(swapping, newest) }
+  }
+
+  pushed = queue.push(-1, priority)
+  expect_one_rollback(queue, pushed)
+}
+
 // Handles mustn't cost a program that ignores them any additions.
 table Pattern | additions_before_handles: Int {
   rising      | 38_168
