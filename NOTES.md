@@ -14,6 +14,7 @@ None.
 8. After a swap, my structure holds the new item in place of the old one, and every other item as before.
 9. A copy of a queue is a queue of its own, and nothing that I do to either changes the other. A handle that was given before the copy works in each, and reaches only that queue's own item. One that either gives afterward is another queue's handle to the other, even if the copy takes the original's place.
 10. Withdrawing the item that's next to leave costs on average what a pop does, and swapping it what a pop and a push do. Any mix of these with pushes, pops and renewals averages a logarithmic number of additions a call.
+11. An item that I've just pushed or swapped in is withdrawn with one rollback and no addition, whatever came before.
 
 ## Other rules
 - Live removal of an arbitrary item is by its handle in a priority queue, with no promise of a logarithmic cost unless it's next to leave or was just pushed.

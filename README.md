@@ -115,7 +115,7 @@ A `Handle` names one item that was pushed or swapped into a `PriorityQueue`. You
 
 - Once an item is popped, withdrawn or swapped out, its handle is dead for good, and these calls change nothing.
 - Pushes and pops are cheap, and so is renewing, which is any change that doesn't lower a priority. So is withdrawing or swapping the item that's next to leave: a withdrawal costs what its pop would, and a swap what a pop and a push would. Any mix of all these averages O(log n) additions a call.
-- Withdrawing the item that you've just pushed takes one rollback and no addition. Swapping it takes one rollback and one addition, and the new item then counts as just pushed.
+- Withdrawing the item that you've just pushed or swapped in takes one rollback and no addition, whatever came before. Swapping it takes one rollback and one addition.
 - **Withdrawing or swapping any other item, or lowering a priority, may cost in proportion to the queue's size, every time.** That includes an item that has the lowest priority, if an older one ties with it.
 - **Use a handle only with the queue that gave it.** Another queue's handle isn't detected. It won't cause a panic, but it may count as dead or as naming some waiting item.
 - Memory follows the most items that waited at once, however many pushes, changes and swaps there have been.

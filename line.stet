@@ -150,12 +150,16 @@ fn Line.remove(edit self, at: Size) -> Waiting<S.Item, Priority> {
 fn Line.withdraw(edit self, at: Size) -> Waiting<S.Item, Priority> {
   proved require at < @size()
   claim identical(result, (old self).items()[at])
-  claim is_permutation(@items() + [result], (old self).items())
+  claim @is_settled() and is_permutation(@items() + [result], (old self).items())
   claim @next_slot() == result.slot
 
   slot = @slots.slot_at(at)
   if at == @lowest_at() and at != @size() - 1 { @sort_top() }
-  @remove(@slots.position_of(slot))
+  leaving = @remove(@slots.position_of(slot))
+
+  // If this waited until a swap had pushed its item, withdrawing that one would have to settle.
+  @settle()
+  leaving
 }
 
 // Only a rank that's lower than the one that the stack knows makes its item move.
@@ -181,6 +185,7 @@ fn Line.set_rank(edit self, at: Size, take rank: Rank<Priority>) {
 // before, or else takes in everything, so one call adds at most three times the stack's size.
 fn Line.settle(edit self) {
   claim @is_settled() and is_permutation(@items(), (old self).items())
+  claim @next_slot() == (old self).next_slot()
 
   while not @is_settled() {
     decreases @raised.size
@@ -199,6 +204,7 @@ fn Line.settle(edit self) {
 fn Line.sort_top(edit self) {
   proved require @size() > 0
   claim is_permutation(@items(), (old self).items())
+  claim @next_slot() == (old self).next_slot()
   claim if (old self).is_settled() {
     @items().last() is some(top)
       and every other in @items() { leaves_no_later(top.rank, other.rank) }

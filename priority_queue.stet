@@ -179,8 +179,8 @@ pub fn PriorityQueue.change_priority(
 }
 
 // Removes a handle's item and returns it, or returns none if it has already left. The item that's
-// next to leave costs what its pop would, and one that was just pushed only takes one rollback. Any
-// other may redo every addition, each time.
+// next to leave costs what its pop would, and one that was just pushed or swapped in only takes one
+// rollback. Any other may redo every addition, each time.
 pub fn PriorityQueue.withdraw(edit self, handle: Handle) -> ignorable S.Item? {
   claim (result is not none) == (old self).is_waiting(handle)
   claim not @is_waiting(handle)
@@ -195,7 +195,6 @@ pub fn PriorityQueue.withdraw(edit self, handle: Handle) -> ignorable S.Item? {
 
   at = try @find(handle)
   Waiting { item, .. } = @line.withdraw(at)
-  @line.settle()
   item
 }
 
@@ -234,7 +233,6 @@ pub fn PriorityQueue.swap(edit self, handle: Handle, take item: S.Item) -> Swap<
 
   Waiting { item: left, rank, .. } = @line.withdraw(at)
   @line.push(item, rank)
-  @line.settle()
   :swapped(left, @handle_for(handle.slot, handle.arrival))
 }
 

@@ -27,6 +27,7 @@ pub fn Slots.reorder<T: Owned>(edit self, start: Size, order: [T], slot_of: fn(T
 
   claim every depth, item in order { @slot_at(top - depth) == slot_of(item) }
   claim every position in 0..start { @slot_at(position) == (old self).slot_at(position) }
+  claim @slot_at(top + 1) == (old self).slot_at(top + 1)
 
   end = start + order.size
   @grow_to(end)
