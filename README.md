@@ -126,10 +126,25 @@ A copy of a queue is a queue of its own, with its own copy of your structure, so
 - A handle that either gives afterward, by a push or a swap, is another queue's handle to the other, even if the copy takes the original's place.
 - **When you go back to a saved copy, drop every handle that was given since you made it.** They aren't detected, and may reach the wrong item. If you keep your handles in a Map, save and restore it along with the queue.
 
+## If you say `must not panic`
+Stet checks that line afresh in your project, and doesn't use the proofs below that a call doesn't panic. With a structure that can't panic, such as a plain list of Ints:
+
+| Calls | Under `must not panic` |
+|-|-|
+| Either queue's `new`, `structure`, `size`, `is_empty` and `into_structure` | Allowed |
+| `Queue.push` and `PriorityQueue.priority_of` | Allowed |
+| `Queue.pop` | Allowed in a program, but refused in a library |
+| A `PriorityQueue`'s `push`, `pop`, `lowest_priority`, `change_priority`, `withdraw` and `swap` | Refused with "may panic" |
+| `answer_timeline` | Refused with "may panic" |
+
+So such a program can use an oldest-first queue, but not a priority queue or a timeline. **`must only panic explicitly` allows every call,** in a program or a library.
+
 ## Speed
 With a million items and a structure that does next to nothing, a timeline of a million questions takes about 0.7 s, a queue 0.06 s and a priority queue 0.3 s. Each makes 8 to 18 additions an item, and needs linear memory. A renewal takes about as long as a pop and a push. To measure it: `stet build bench/main.stet -o tmp/bench && tmp/bench`.
 
 ## What's proved
+A call that's proved here not to panic may still be refused under `must not panic`, as the table above shows.
+
 On a timeline:
 - It's refused if a lifetime ends before it starts or a time is NaN, and never otherwise. The refusal names a real fault, and your structure is untouched.
 - Each question's answer is what your query returns for that question, from a structure that holds what it began with, and above that one copy of an item for each lifetime that takes in the question's time.
@@ -157,7 +172,7 @@ In the queues, the proofs are about which items a queue has. That your structure
 - That the structure itself, after calls of a queue, holds what it began with and exactly the queue's items, and that `into_structure` gives it back as it was.
 - That an item that's swapped in leaves in the old one's turn through a whole run of calls. It's proved of each call, as above, and from push to pop only for a queue of two items.
 - How many additions the queues make, and how the time of timelines and queues grows. test/costs.stet runs 131,072 items through 42 patterns of calls, priorities and times. It also runs 100,000 leases through 40 mixes of renewals, pops and pushes, withdraws a million items that were just pushed, and swaps a million more. Memory use isn't tested, beyond a check that a priority queue reuses its room for handles, renewals and swaps.
-- Other types of time and priority, and use from another project. test/importer.sh runs the example above, and proves and builds a program that imports the package. test/library.sh proves a generic library that does. slow/ordered_types.sh proves an importer for each of 16 ordered types. The gate doesn't run it, so run it when you change a proof.
+- Other types of time and priority, and use from another project. test/importer.sh runs the example above, and proves and builds a program that imports the package. test/library.sh proves a generic library that does. test/must_lines.sh tries each call under the two `must` lines. slow/ordered_types.sh proves an importer for each of 16 ordered types. The gate doesn't run it, so run it when you change a proof.
 
 ### What's checked at run time
 A NaN priority is checked for on every `push` and `change_priority`, and panics, even if the item has left. So does a priority queue's count of pushes or of swaps, if it passes 2⁶³.
