@@ -289,6 +289,36 @@ pub fn use_list_priorities(
   queue.pop()
 }
 
+pub data Counter { count: Int }
+
+pub Counter is Undoable {
+  fn add(edit self, _item: ()) { @count += 1 }
+  fn roll_back(edit self) { @count -= 1 }
+}
+
+// This has every call's claims proved for items that are `()`. The prover can't follow some claims
+// about those, though it can for other types.
+pub fn use_empty_items(lifetimes: [Lifetime<()>], questions: [Question<()>]) {
+  var queue = Queue.new(Counter { count: 0 })
+  queue.push(())
+  queue.pop()
+  _ = (queue.size(), queue.is_empty(), queue.structure().count)
+  proof queue.holds_its_items()  // An importer may cite this.
+
+  var leases = PriorityQueue<Counter>.new(queue.into_structure())
+  handle = leases.push((), priority: 1)
+  _ = (leases.size(), leases.is_empty(), leases.structure().count)
+  _ = (leases.lowest_priority(), leases.priority_of(handle))
+  leases.change_priority(handle, 2)
+  _ = leases.swap(handle, ())
+  leases.withdraw(handle)
+  leases.pop()
+  proof leases.holds_its_items()  // And this.
+
+  var counter = leases.into_structure()
+  _ = rollback.answer_timeline(edit counter, lifetimes, questions, (_, _) => ())
+}
+
 // Each of these calls ends without a panic, whatever the queue has been through.
 pub fn use_queue(take queue: Queue<Pile>, step: Step?) -> Pile {
   claim never panics
