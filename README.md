@@ -160,7 +160,7 @@ In the queues, the proofs are about which items a queue has. That your structure
 - `Queue.push`, `lowest_priority`, and each queue's `pop` and `into_structure`, end without a panic. So do the four calls that take a handle, even another queue's, apart from a change to NaN and an overflow in the count of swaps. That `PriorityQueue.push` doesn't panic is only tested.
 
 ### Where the proofs stop
-- Generic code is proved for the types that this project gives it: Ints, floats and lists of floats as times and priorities, a record as a time, and its own structures and queries. What's said above about a structure's contents and about panics is proved for a plain list of Ints, with Int times and priorities, in proved.stet. No proof can show that your `roll_back` undoes your `add`, or that your code doesn't panic.
+- Generic code is proved for the types that this project gives it: Ints, floats and lists of floats as times and priorities, a record as a time, Ints and `()` as items, and its own structures and queries. What's said above about a structure's contents and about panics is proved for a plain list of Ints, with Int times and priorities, in proved.stet. No proof can show that your `roll_back` undoes your `add`, or that your code doesn't panic.
 - What the structure holds on a timeline is proved of `answer_in_turn`, the inner function that does the work. proved.stet shows that `answer_timeline` passes it the same structure and lists, and does nothing more to the structure or the answers.
 - A timeline's answers are proved for a query that changes nothing and uses no ports. If the query fails, neither the answers nor the limit on additions is proved.
 - A queue keeps a record of its additions, in undo_stack.stet. One proof shows that the record is exactly the queue's items. Another shows that the structure follows the record as entries are pushed and popped, and ends as it began when they're all gone. No claim joins the two, or says that nothing else changes the record, so a new function in undo_stack.stet needs a place in proved.stet too.
@@ -172,7 +172,7 @@ In the queues, the proofs are about which items a queue has. That your structure
 - That the structure itself, after calls of a queue, holds what it began with and exactly the queue's items, and that `into_structure` gives it back as it was.
 - That an item that's swapped in leaves in the old one's turn through a whole run of calls. It's proved of each call, as above, and from push to pop only for a queue of two items.
 - How many additions the queues make, and how the time of timelines and queues grows. test/costs.stet runs 131,072 items through 42 patterns of calls, priorities and times. It also runs 100,000 leases through 40 mixes of renewals, pops and pushes, withdraws a million items that were just pushed, and swaps a million more. Memory use isn't tested, beyond a check that a priority queue reuses its room for handles, renewals and swaps.
-- Other types of time and priority, and use from another project. test/importer.sh runs the example above, and proves and builds a program that imports the package. test/library.sh proves a generic library that does. test/must_lines.sh tries each call under the two `must` lines. slow/ordered_types.sh proves an importer for each of 16 ordered types. The gate doesn't run it, so run it when you change a proof.
+- Other types of time and priority, and use from another project. test/importer.sh runs the example above, and proves and builds a program that imports the package. test/library.sh proves a generic library that does. test/must_lines.sh tries each call under the two `must` lines, and test/empty_items.sh releases a program whose items are `()`. slow/ordered_types.sh proves an importer for each of 16 ordered types. The gate doesn't run it, so run it when you change a proof.
 
 ### What's checked at run time
 A NaN priority is checked for on every `push` and `change_priority`, and panics, even if the item has left. So does a priority queue's count of pushes or of swaps, if it passes 2⁶³.

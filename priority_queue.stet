@@ -279,5 +279,7 @@ internal spec fn PriorityQueue.reaches_only(self, handle: Handle, item: S.Item) 
 
 // The additions that stand in a priority queue's structure are exactly the queue's items.
 pub proof fn PriorityQueue.holds_its_items(self) {
-  claim identical(@line.stack.held(), @items().map(waiting => waiting.item))
+  spec held = @line.stack.held()
+  claim held.size == @items().size
+    and every at, waiting in @items() { identical(held[at], waiting.item) }
 }

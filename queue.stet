@@ -25,6 +25,8 @@ pub fn Queue.structure(self) -> read S {
 pub fn Queue.size(self) -> Size {
   claim result == @items().size
 
+  // Without this the proof takes a long search, which an importer may not finish.
+  proof half_sizes_add_up(@stack.entries)
   @stack.entries.size
 }
 
@@ -140,7 +142,7 @@ pub spec fn Queue.items(self) -> [S.Item] {
 
 // One half's items, from the bottom of the stack up.
 spec fn items_in<Item: Owned>(entries: [Entry<Item, Half>], half: Half) -> [Item] {
-  entries.filter(entry => entry.tag == half).map(entry => entry.item)
+  items_of(entries.filter(entry => entry.tag == half))
 }
 
 // The additions that stand in a queue's structure are exactly the queue's items.
@@ -154,8 +156,14 @@ pub proof fn Queue.holds_its_items(self) {
   }
 }
 
+proof fn half_sizes_add_up<Item: Owned>(entries: [Entry<Item, Half>]) {
+  claim items_in(entries, :front).size + items_in(entries, :back).size == entries.size
+
+  if entries.size > 0 { half_sizes_add_up(entries[..entries.size - 1]) }
+}
+
 proof fn halves_add_up<Item: Owned>(entries: [Entry<Item, Half>], item: Item) {
-  claim entries.map(entry => entry.item).count_of(item)
+  claim items_of(entries).count_of(item)
     == items_in(entries, :front).count_of(item) + items_in(entries, :back).count_of(item)
 
   if entries.size > 0 { halves_add_up(entries[..entries.size - 1], item) }

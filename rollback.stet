@@ -9,7 +9,7 @@ import ./ledger { Ledger }
 import ./schedule
 import ./sheet { Sheet, is_answer }
 import ./slots { Slots }
-import ./undo_stack { Entry, UndoStack }
+import ./undo_stack { Entry, UndoStack, items_of }
 import ./witness { Additions, NoWitness, Witness }
 
 // A structure that can take an item and roll it back. Items are added again in other orders, so its

@@ -41,4 +41,12 @@ pub fn UndoStack.into_structure(take self) -> S {
 }
 
 // The items that have been added to the structure and not rolled back, in the order of adding.
-pub spec fn UndoStack.held(self) -> [S.Item] { @entries.map(entry => entry.item) }
+pub spec fn UndoStack.held(self) -> [S.Item] { items_of(@entries) }
+
+// This avoids `map`, which the prover can't follow when it gives a list of `()`.
+pub spec fn items_of<Item: Owned, Tag: Owned>(entries: [Entry<Item, Tag>]) -> [Item] {
+  claim result.size == entries.size
+  claim every at, entry in entries { identical(result[at], entry.item) }
+
+  entries.flat_map(entry => [entry.item])
+}
