@@ -33,10 +33,12 @@ pub fn Slots.reorder<T: Owned>(edit self, start: Size, order: [T], slot_of: fn(T
   @grow_to(end)
   spec positions = @positions
   for depth, item in order {
+    // The slots that are done stand in their new positions.
     invariant every done in 0..depth {
       @slots[top - done] == slot_of(order[done]) and @positions[slot_of(order[done])] == top - done
     }
 
+    // The same, by position, which saves the proof a long search.
     invariant every position in end - depth..end {
       @slots[position] == slot_of(order[top - position])
     }
