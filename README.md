@@ -117,7 +117,7 @@ A `Handle` names one item that was pushed or swapped into a `PriorityQueue`. You
 - Pushes and pops are cheap, and so is renewing, which is any change that doesn't lower a priority. So is withdrawing or swapping the item that's next to leave: a withdrawal costs what its pop would, and a swap what a pop and a push would. Any mix of all these averages O(log n) additions a call.
 - Withdrawing the item that you've just pushed or swapped in takes one rollback and no addition, whatever came before. Swapping it takes one rollback and one addition.
 - **Withdrawing or swapping any other item, or lowering a priority, may cost in proportion to the queue's size, every time.** That includes an item that has the lowest priority, if an older one ties with it.
-- **Use a handle only with the queue that gave it.** Another queue's handle isn't detected. It won't cause a panic, but it may count as dead or as naming some waiting item.
+- **Use a handle only with the queue that gave it.** Another queue's handle isn't detected. It won't cause a panic, but it may count as dead or as naming some waiting item. A copy is another queue too, for any handle that's given after it's made.
 - Memory follows the most items that waited at once, however many pushes, changes and swaps there have been.
 
 ### Copies
@@ -171,7 +171,8 @@ In the queues, the proofs are about which items a queue has. That your structure
 - That the queries see the right items, and the limit on additions holds, on a timeline whose query fails.
 - That the structure itself, after calls of a queue, holds what it began with and exactly the queue's items, and that `into_structure` gives it back as it was.
 - That an item that's swapped in leaves in the old one's turn through a whole run of calls. It's proved of each call, as above, and from push to pop only for a queue of two items.
-- How many additions the queues make, and how the time of timelines and queues grows. test/costs.stet runs 131,072 items through 42 patterns of calls, priorities and times. It also runs 100,000 leases through 40 mixes of renewals, pops and pushes, withdraws a million items that were just pushed, and swaps a million more. Memory use isn't tested, beyond a check that a priority queue reuses its room for handles, renewals and swaps.
+- That a copy of a queue is unchanged by calls of the original, and that earlier handles work in both.
+- How many additions the queues make, and how the time of timelines and queues grows. test/costs.stet runs 131,072 items through 42 patterns of calls, priorities and times. It also runs 100,000 leases through 40 mixes of renewals, pops and pushes, withdraws a million items that were just pushed, and swaps a million more. It withdraws 100,000 items and swaps a million that are next to leave. Generated tests check that such a withdrawal makes the same additions as a pop, and that an item that was just pushed or swapped in takes one rollback. Memory use isn't tested, beyond a check that a priority queue reuses its room for handles, renewals and swaps.
 - Other types of time and priority, and use from another project. test/importer.sh runs the example above, and proves and builds a program that imports the package. test/library.sh proves a generic library that does. test/must_lines.sh tries each call under the two `must` lines, and test/empty_items.sh releases a program whose items are `()`. slow/ordered_types.sh proves an importer for each of 16 ordered types. The gate doesn't run it, so run it when you change a proof.
 
 ### What's checked at run time

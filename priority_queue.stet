@@ -2,6 +2,7 @@ part of rollback
 
 // Names an item that was pushed or swapped into a priority queue, and is dead for good once that
 // item has left. Use it only with the queue that gave it, since another may take it for its own.
+// A copy of that queue counts as another, unless it was made after the handle was given.
 pub type Handle {
   slot: Size,
   // Slots are used again, so this tells the item from a later one.
