@@ -6,7 +6,7 @@ Some structures can take an item and undo their latest addition, but can't remov
 |-|-|-|
 | Any item, at times that are known in advance | `answer_timeline` | At most 2 log₂ q + 2, for q questions |
 | The oldest item, live | `Queue` | O(log n), for up to n items at once |
-| The item with the lowest priority, live, by a pop or by its handle | `PriorityQueue` | O(log n) on average |
+| The oldest item with the lowest priority, live, by a pop or by its handle | `PriorityQueue` | O(log n) on average |
 | Any other item, live, by its handle | `PriorityQueue` | O(n) |
 
 Add it to your project with `stet add PATH_TO_THIS_FOLDER local/rollback`.

@@ -1,6 +1,6 @@
 #!/bin/sh
-# Releases and runs another project whose items are `()`. An importer may have to prove the package's
-# claims again for its own items, and the prover doesn't treat `()` as it does other types.
+# Releases and runs another project whose items are `()`. An importer may have to prove the
+# package's claims again for its own items, and the prover treats `()` unlike other types.
 set -eu
 
 package=$PWD
