@@ -85,8 +85,8 @@ demo/ does all three with a union-find: `stet build demo/main.stet -o tmp/demo &
 ## Timelines
 `answer_timeline(edit structure, lifetimes, questions, query)` calls `query(structure, question.about)` for each question, earliest first, and returns the answers in the order that you listed the questions. The query can read the structure, but not change it.
 - An item is alive at `from`, and up to but not at `until`. With no `until`, it never leaves.
-- Neither list has to be sorted. A time can be of any ordered type, such as an Int or a Moment.
-- Your structure is left as it was found. If the query fails, that failure ends the timeline and is passed on.
+- Neither list has to be sorted. Questions with the same time are asked in the order that you listed them. A time can be of any ordered type, such as an Int or a Moment.
+- Your structure is left as it was found. If the query fails, that failure ends the timeline and is passed on unwrapped.
 - It fails with `BadTimeline`, before it adds anything, if a lifetime ends before it starts or any part of a time is NaN.
 - If your query runs a timeline of its own, catch that one's `BadTimeline` inside the query. Otherwise it's passed on like any failure, and looks like the outer timeline's, though its position is in the inner one's list.
 
