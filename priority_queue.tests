@@ -97,6 +97,17 @@ test "a handle names one push, and stays dead when the queue fills again" {
   expect pop_all(edit queue) == [8, 9]
 }
 
+test "an item that's withdrawn and pushed again gets a new handle, and loses its age" {
+  var queue = PriorityQueue<Recorder>.new(Recorder {})
+  first = queue.push(1, priority: 5)
+  queue.push(2, priority: 5)
+  queue.push(3, priority: 5)
+  expect queue.withdraw(first) == 1
+  again = queue.push(1, priority: 5)
+  expect again != first and queue.priority_of(first) is none and queue.withdraw(first) is none
+  expect pop_all(edit queue) == [2, 3, 1]
+}
+
 test "withdrawing the item that was just pushed takes one rollback and no addition" {
   var queue = PriorityQueue<Recorder>.new(Recorder {})
   handles = List.filled_by(10, item => queue.push(item, priority: item))
@@ -130,6 +141,17 @@ test "an item keeps its age when its priority changes" {
   queue.change_priority(first, 5)
   queue.push(4, priority: 5)
   expect pop_all(edit queue) == [1, 2, 3, 4]
+}
+
+test "the two zeros tie as priorities, and a priority may be infinite" {
+  var queue = PriorityQueue<Recorder, F64>.new(Recorder {})
+  queue.push(1, 0.0)
+  queue.push(2, -0.0)
+  third = queue.push(3, F64.infinity())
+  queue.push(4, -F64.infinity())
+  expect queue.change_priority(third, -0.0)
+  expect queue.pop() == 4 and queue.pop() == 1 and queue.pop() == 2 and queue.pop() == 3
+  expect queue.pop() is none
 }
 
 test "changes and withdrawals leave alone what the structure already held" {

@@ -48,6 +48,27 @@ test "a timeline that makes no sense is refused" {
   expect held_at([good], [1.0, 2.0, nan]) fails :question_has_nan(2)
 }
 
+// Returns the words that refuse a timeline whose one question is at NaN.
+fn refusal_of(lifetimes: [Lifetime<Int, F64>]) -> Text {
+  var recorder = Recorder { items: [100] }
+  questions = [Question { at: 0.0 / 0.0, about: () }]
+  _ = answer_timeline(edit recorder, lifetimes, questions, (_, _) => ()) catch why {
+    expect recorder == Recorder { items: [100] }
+    return "{why}"
+  }
+
+  panic("it wasn't refused")
+}
+
+test "a refusal names the first fault, lifetimes before questions, and adds nothing" {
+  good = Lifetime { item: 1, from: 1.0, until: 2.0 }
+  backward = Lifetime { item: 2, from: 3.0, until: 2.0 }
+  from_nan = Lifetime { item: 3, from: 0.0 / 0.0 }
+  expect refusal_of([good, backward, from_nan]) == "lifetime 1 ends before it starts"
+  expect refusal_of([good, from_nan]) == "lifetime 1 has a time that isn't a number"
+  expect refusal_of([good]) == "question 0 has a time that isn't a number"
+}
+
 unique type Token { number: Int }
 unique type Shelf { name: Str, items: List<Int> }
 

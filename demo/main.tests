@@ -21,3 +21,18 @@ test "the demo closes roads in three ways" {
 
     """
 }
+
+test "a network follows withdrawals and swaps, with a repeated road and one that joins nothing" {
+  var roads = PriorityQueue<Network>.new(Network.new(3))
+  first = roads.push(Road { a: 0, b: 1 }, priority: 30)
+  second = roads.push(Road { a: 0, b: 1 }, priority: 20)
+  roads.push(Road { a: 2, b: 2 }, priority: 10)
+  expect roads.withdraw(first) == Road { a: 0, b: 1 }
+  expect roads.structure().connects(0, 1) and roads.structure().group_count == 2
+
+  expect roads.swap(second, Road { a: 1, b: 2 }) is :swapped(_, _)
+  expect roads.structure().connects(1, 2) and not roads.structure().connects(0, 1)
+
+  expect roads.pop() == Road { a: 2, b: 2 } and roads.structure().group_count == 2
+  expect roads.pop() == Road { a: 1, b: 2 } and roads.structure().group_count == 3
+}
