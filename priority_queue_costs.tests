@@ -1,0 +1,220 @@
+// Counts the additions and rollbacks that a priority queue makes. test/costs.stet does that at
+// large sizes.
+
+import random
+
+import ./helpers { Recorder, swap_waiting }
+import ./priority_queue_model { Call, SmallNumber, follow_calls }
+import ./rollback { Handle, PriorityQueue }
+
+fn expect_one_rollback(take queue: PriorityQueue<Recorder>, handle: Handle) {
+  var expected = copy queue.structure()
+  expected.roll_back()
+  expect queue.withdraw(handle) == -1 and queue.structure() == expected
+}
+
+// ## The item that was just pushed or swapped in
+
+test "withdrawing the item that was just pushed takes one rollback and no addition" {
+  var queue = PriorityQueue<Recorder>.new(Recorder {})
+  handles = List.filled_by(10, item => queue.push(item, priority: item))
+  for item in each(0, 1, 10)..10 { queue.change_priority(handles[item], 20 + item) }
+  before = copy queue.structure()
+  handle = queue.push(99, priority: each(-1, 0, 5, 10, 25, 99))
+  expect queue.withdraw(handle) == 99
+  expect queue.structure().total_additions() == before.total_additions() + 1
+  expect queue.structure().rollbacks == before.rollbacks + 1
+}
+
+test "swapping the item that was just pushed takes one rollback and one addition, each time" {
+  var queue = PriorityQueue<Recorder>.new(Recorder {})
+  handles = List.filled_by(10, item => queue.push(item, priority: item))
+  for item in each(0, 1, 10)..10 { queue.change_priority(handles[item], 20 + item) }
+  var handle = queue.push(100, priority: each(-1, 0, 5, 10, 25, 99))
+  before = copy queue.structure()
+  for swaps in 1..=3 {
+    handle = swap_waiting(edit queue, handle, was: 99 + swaps, now: 100 + swaps)
+    expect queue.structure().total_additions() == before.total_additions() + swaps
+    expect queue.structure().rollbacks == before.rollbacks + swaps
+  }
+
+  expect queue.withdraw(handle) == 103
+  expect queue.structure().total_additions() == before.total_additions() + 3
+  expect queue.structure().rollbacks == before.rollbacks + 4
+}
+
+test "an item that was swapped in is withdrawn with one rollback, though the next was renewed" {
+  var queue = PriorityQueue<Recorder>.new(Recorder {})
+  two = queue.push(2, priority: 2)
+  one = queue.push(1, priority: 1)
+  queue.change_priority(two, 3)
+  nine = swap_waiting(edit queue, one, was: 1, now: 9)
+  before = copy queue.structure()
+  expect queue.withdraw(nine) == 9
+  expect queue.structure().rollbacks == before.rollbacks + 1
+  expect queue.structure().total_additions() == before.total_additions()
+  expect queue.lowest_priority() == 3 and queue.structure().items == [2]
+}
+
+test "after any calls, an item that's pushed or swapped in is withdrawn by one rollback alone" (
+  calls: List<Call>,
+  priority: SmallNumber,
+) {
+  var queue = PriorityQueue<Recorder>.new(Recorder {})
+  for handle in follow_calls(edit queue, calls) {
+    var swapping = copy queue
+    if swapping.swap(handle, -1) is :swapped(_, newest) { expect_one_rollback(swapping, newest) }
+  }
+
+  pushed = queue.push(-1, priority)
+  expect_one_rollback(queue, pushed)
+}
+
+test "a swap costs no more than a withdrawal and a push, and its item counts as just pushed" (
+  calls: List<Call>,
+) {
+  var queue = PriorityQueue<Recorder>.new(Recorder {})
+  for item, handle in follow_calls(edit queue, calls) {
+    priority: Int = queue.priority_of(handle) else continue
+    var by_hand = copy queue
+    by_hand.withdraw(handle)
+    by_hand.push(-1, priority)
+    new_handle = swap_waiting(edit queue, handle, was: item, now: -1)
+    additions = queue.structure().total_additions()
+    expect additions <= by_hand.structure().total_additions()
+
+    expect queue.swap(handle, -2) == :not_waiting(-2)
+    _ = swap_waiting(edit queue, new_handle, was: -1, now: -2)
+    expect queue.structure().total_additions() == additions + 1
+  }
+}
+
+// ## The item that's next to leave
+
+test "withdrawing items oldest first costs what popping them does, and a swap adds one push" {
+  size = 200
+  swaps_first = each(false, true)
+  var queue = PriorityQueue<Recorder>.new(Recorder {})
+  var handles = List.filled_by(size, item => queue.push(item, priority: item))
+  for item in 0..size {
+    if swaps_first {
+      handles[item] = swap_waiting(edit queue, handles[item], was: item, now: item)
+    }
+
+    expect queue.withdraw(handles[item]) == item
+  }
+
+  expect queue.structure().total_additions() <= (2 + Int(swaps_first)) * size
+}
+
+test "after any calls, the next item to leave costs a pop to withdraw, and a push more to swap" (
+  calls: List<Call>,
+) {
+  var withdrawing = PriorityQueue<Recorder>.new(Recorder {})
+  handles = follow_calls(edit withdrawing, calls)
+  var popping = copy withdrawing
+  while popping.pop() is some(item) {
+    additions = popping.structure().total_additions()
+    var swapping = copy withdrawing
+    _ = swap_waiting(edit swapping, handles[item], was: item, now: -1)
+    expect swapping.structure().total_additions() <= additions + 1
+    expect withdrawing.withdraw(handles[item]) == item
+    expect withdrawing.structure().total_additions() == additions
+  }
+}
+
+test "renewals don't pile up to make one withdrawal cost more than a few times the size" {
+  size = 1000
+  var queue = PriorityQueue<Recorder>.new(Recorder {})
+  handles = List.filled_by(size, item => queue.push(item, priority: -item))
+  for item in 0..size - 1 { queue.change_priority(handles[item], item) }
+  before = queue.structure().total_additions()
+  expect queue.withdraw(handles[size - 1]) == size - 1 and queue.lowest_priority() == 0
+  expect queue.structure().total_additions() - before <= 3 * size
+}
+
+// ## Averages over long runs
+
+// Handles mustn't cost a program that ignores them any additions.
+table Pattern | additions_before_handles: Int {
+  rising      | 38_168
+  falling     | 4000
+  equal       | 38_168
+  scattered   | 21_058
+  deadlines   | 38_106
+  zigzag      | 21_619
+}
+
+test "a priority queue makes a logarithmic number of additions, on average" {
+  pattern = each(Pattern.all)
+  size = 1000
+  pushes = 4 * size
+  var queue = PriorityQueue<Recorder>.new(Recorder {}), rng = random.new(1)
+  for item in 0..pushes {
+    priority = match pattern {
+      :rising => item
+      :falling => -item
+      :equal => 0
+      :scattered => rng.below(size)
+      :deadlines => item + rng.below(2 * size)
+      :zigzag => if item % 2 == 0 { item } else { -item }
+    }
+
+    queue.push(item, priority)
+    if queue.size() == size { queue.pop() }
+  }
+
+  while not queue.is_empty() { queue.pop() }
+  expect queue.structure().total_additions() <= 2 * size.bit_width() * pushes
+  expect queue.structure().total_additions() <= pattern.additions_before_handles
+}
+
+test "renewing the item that's due makes a logarithmic number of additions, on average" {
+  size = 500
+  var queue = PriorityQueue<Recorder>.new(Recorder {})
+  handles = List.filled_by(size, item => queue.push(item, priority: item))
+  for turn in 0..4 * size {
+    queue.change_priority(handles[turn % size], size + turn)
+    expect queue.lowest_priority() == turn + 1
+  }
+
+  expect queue.structure().total_additions() <= 2 * size.bit_width() * 5 * size
+}
+
+type CheapCall = pop | withdraw_next | swap_next | renew_next | renew_any
+
+// The calls are made over and over, and an item that leaves is pushed again with a later deadline.
+test "any mix of cheap calls makes a logarithmic number of additions, on average" (
+  calls: [CheapCall; 4],
+  is_in_order: Bool,
+) {
+  size = 255
+  rounds = 100
+  var queue = PriorityQueue<Recorder, (Int, Int)>.new(Recorder {}), rng = random.new(1)
+  var deadlines = List<Int>.filled_by(size, item => item)
+  var handles = List.filled_by(size, item => queue.push(item, (deadlines[item], item)))
+  for turn in 0..rounds * calls.size {
+    call = calls[turn % calls.size]
+    (_, next) = queue.lowest_priority() else panic("every item is pushed again")
+    item = if call is :renew_any { rng.below(size) } else { next }
+    if call is not :swap_next {
+      deadlines[item] += if is_in_order { size } else { rng.below(2 * size) }
+    }
+
+    priority = (deadlines[item], item)
+    match call {
+      :pop | :withdraw_next => {
+        left = if call is :pop { queue.pop() } else { queue.withdraw(handles[item]) }
+        expect left == item
+        handles[item] = queue.push(item, priority)
+      }
+      :swap_next => {
+        :swapped(_, handle) = queue.swap(handles[item], item) else panic("{item} wasn't waiting")
+        handles[item] = handle
+      }
+      :renew_next | :renew_any => expect queue.change_priority(handles[item], priority)
+    }
+  }
+
+  expect queue.structure().total_additions() - size <= 2 * size.bit_width() * rounds * calls.size
+}
