@@ -6,8 +6,6 @@ import ./helpers { Recorder, swap_waiting }
 import ./rollback { Handle, PriorityQueue }
 
 pub type SmallNumber = Int where 0 <= it <= 9
-data Round { priorities: List<SmallNumber>, pops: SmallNumber }
-data ModelItem { item: Int, priority: Int }
 
 // A call's first number picks one of the latest handles, whether or not its item has left.
 pub type Pick = Int where 0 <= it <= 30
@@ -20,117 +18,151 @@ pub type Call =
   | withdraw(Pick)
   | swap(Pick)
 
-// Makes the calls on a queue and on a plain list, and compares them after each. The items are
-// numbered in the order that they enter, and the list has the priority of each that's waiting. Ties
-// go by `turns`, which has the item's own number unless it was swapped in.
+// ## The model
+
+data ModelItem {
+  handle: Handle,
+  // This is none once the item has left.
+  priority: Int?,
+  // Ties go by this. It's the item's own number, unless the item was swapped in.
+  turn: Int,
+}
+
+// An item's number is its position in `items`, which has all that ever entered. `own` is what the
+// structure held at the start.
+data Model { own: List<Int>, items: List<ModelItem> = [] }
+
+fn Model.enter(edit self, handle: Handle, priority: Int, turn: Int) {
+  expect @items.all(earlier => earlier.handle != handle)
+  @items.push(ModelItem { handle, priority, turn })
+}
+
+fn Model.picked(self, pick: Pick) -> Int { @items.size - 1 - pick % @items.size }
+
+fn Model.waiting(self) -> List<Int> {
+  List<Int>.filled_by(@items.size, item => item).filter(item => @items[item].priority is not none)
+}
+
+fn Model.next_to_leave(self) -> Int? {
+  lowest = @lowest_priority()
+  @waiting().filter(item => @items[item].priority == lowest).min_by(item => @items[item].turn)
+}
+
+fn Model.lowest_priority(self) -> Int? { @items.filter_map(item => item.priority).min() }
+
+fn expect_agreement(queue: PriorityQueue<Recorder>, model: Model) {
+  for item in model.items { expect queue.priority_of(item.handle) == item.priority }
+  expect queue.lowest_priority() == model.lowest_priority()
+
+  waiting = model.waiting()
+  held = queue.structure().items
+  expect queue.size() == waiting.size
+  expect held.starts_with(model.own) and held[model.own.size..].sorted() == waiting
+}
+
+// ## Making each call on both
+
+// Makes the calls on an empty queue and on a model, and compares them after each. Returns every
+// handle that was given, so that an item's number is the position of its handle.
 pub fn follow_calls(edit queue: PriorityQueue<Recorder>, calls: [Call]) -> List<Handle> {
-  own = copy queue.structure().items
-  var handles = List<Handle>(), model = List<Int?>(), turns = List<Int>()
+  var model = Model { own: queue.structure().items }
   for call in calls {
-    if handles.is_empty() and call is not :push(_) { continue }
-    match call {
-      :push(priorities) => for priority in priorities {
-        handle = queue.push(model.size, priority)
-        expect not handles.has(handle)
-        handles.push(handle)
-        turns.push(model.size)
-        model.push(priority)
-      }
-      :pop => {
-        leaving = waiting_in(model).min_by(waiting => (waiting.priority, turns[waiting.item]))?.item
-        expect queue.pop() == leaving
-        if leaving is some(item) { model[item] = none }
-      }
-      :change(pick, amount) | :raise(pick, amount) => {
-        item = model.size - 1 - pick % model.size
-        priority = amount + if call is :raise(_, _) { model[item] else 0 } else { 0 }
-        expect queue.change_priority(handles[item], priority) == (model[item] is not none)
-        if model[item] is not none { model[item] = priority }
-      }
-      :withdraw(pick) => {
-        item = model.size - 1 - pick % model.size
-        expect queue.withdraw(handles[item]) == model[item].map(_ => item)
-        model[item] = none
-      }
-      :swap(pick) => {
-        item = model.size - 1 - pick % model.size
-        if model[item].take() is some(priority) {
-          handle = swap_waiting(edit queue, handles[item], was: item, now: model.size)
-          expect not handles.has(handle)
-          handles.push(handle)
-          turns.push(turns[item])
-          model.push(priority)
-        } else {
-          expect queue.swap(handles[item], model.size) == :not_waiting(model.size)
-        }
-      }
-    }
-
-    expected = waiting_in(model)
-    held = queue.structure().items
-    expect handles.map(handle => queue.priority_of(handle).map(priority => Int(priority))) == model
-    expect queue.lowest_priority() == expected.map(waiting => waiting.priority).min()
-    expect queue.size() == expected.size
-    expect held.starts_with(own)
-      and held[own.size..].sorted() == expected.map(waiting => waiting.item)
+    needs_handle = call is not (:push(_) | :pop)
+    if needs_handle and model.items.is_empty() { continue }
+    follow_call(edit queue, edit model, call)
+    expect_agreement(queue, model)
   }
 
-  handles
+  model.items.map(item => item.handle)
 }
 
-fn waiting_in(model: [Int?]) -> List<ModelItem> {
-  var waiting = List<ModelItem>()
-  for item, entry in model {
-    if entry is some(priority) { waiting.push(ModelItem { item, priority }) }
-  }
-
-  waiting
-}
-
-test "a priority queue agrees with a plain list" (rounds: List<Round>) {
-  var queue = PriorityQueue<Recorder>.new(Recorder {}), model = List<ModelItem>(), next = 0
-  for round in rounds {
-    for priority in round.priorities {
-      queue.push(next, priority)
-      model.push(ModelItem { item: next, priority })
-      next += 1
-      expect queue.structure().items.sorted() == model.map(waiting => waiting.item)
+fn follow_call(edit queue: PriorityQueue<Recorder>, edit model: Model, call: Call) {
+  match call {
+    :push(priorities) => follow_pushes(edit queue, edit model, priorities)
+    :pop => follow_pop(edit queue, edit model)
+    :change(pick, priority) => follow_change(edit queue, edit model, model.picked(pick), priority)
+    :raise(pick, amount) => {
+      item = model.picked(pick)
+      follow_change(edit queue, edit model, item, (model.items[item].priority else 0) + amount)
     }
-
-    for _ in 0..round.pops {
-      expect queue.lowest_priority() == model.map(waiting => waiting.priority).min()
-      leaving = model.find_min_by(waiting => (waiting.priority, waiting.item))
-      expect queue.pop() == leaving.map(at => model.remove(at).item)
-      expect queue.structure().items.sorted() == model.map(waiting => waiting.item)
-    }
-
-    expect queue.size() == model.size
+    :withdraw(pick) => follow_withdrawal(edit queue, edit model, model.picked(pick))
+    :swap(pick) => follow_swap(edit queue, edit model, model.picked(pick))
   }
 }
 
-test "a priority queue gives its structure back after any calls" (
-  own: List<Int>,
-  rounds: List<Round>,
+fn follow_pushes(
+  edit queue: PriorityQueue<Recorder>,
+  edit model: Model,
+  priorities: [SmallNumber],
 ) {
-  var queue = PriorityQueue<Recorder>.new(Recorder { items: own })
-  for round in rounds {
-    for item, priority in round.priorities { queue.push(item, priority) }
-    for _ in 0..round.pops { queue.pop() }
-    expect queue.structure().items.starts_with(own)
+  for priority in priorities {
+    item = model.items.size
+    model.enter(queue.push(item, priority), priority, turn: item)
+    expect_agreement(queue, model)
   }
-
-  expect queue.into_structure().items == own
 }
 
-test "calls with handles agree with a plain list" (own: List<Int>, calls: List<Call>) {
+fn follow_pop(edit queue: PriorityQueue<Recorder>, edit model: Model) {
+  leaving = model.next_to_leave()
+  expect queue.pop() == leaving
+  if leaving is some(item) { model.items[item].priority = none }
+}
+
+fn follow_change(edit queue: PriorityQueue<Recorder>, edit model: Model, item: Int, priority: Int) {
+  edit changed = model.items[item]
+  is_waiting = changed.priority is not none
+  expect queue.change_priority(changed.handle, priority) == is_waiting
+  if is_waiting { changed.priority = priority }
+}
+
+fn follow_withdrawal(edit queue: PriorityQueue<Recorder>, edit model: Model, item: Int) {
+  edit withdrawn = model.items[item]
+  expect queue.withdraw(withdrawn.handle) == withdrawn.priority.map(_ => item)
+  withdrawn.priority = none
+}
+
+fn follow_swap(edit queue: PriorityQueue<Recorder>, edit model: Model, item: Int) {
+  ModelItem { handle, turn, .. } = model.items[item]
+  new_item = model.items.size
+  if model.items[item].priority.take() is some(priority) {
+    model.enter(swap_waiting(edit queue, handle, was: item, now: new_item), priority, turn)
+  } else {
+    expect queue.swap(handle, new_item) == :not_waiting(new_item)
+  }
+}
+
+// ## One queue
+
+fn expect_to_follow(own: [Int], calls: [Call]) {
   var queue = PriorityQueue<Recorder>.new(Recorder { items: own })
   _ = follow_calls(edit queue, calls)
   expect queue.into_structure().items == own
 }
 
-test "so does a long run that's mostly renewals" (seed: u64) {
+test "any calls agree with a plain list, and the structure is given back" (
+  own: List<Int>,
+  calls: List<Call>,
+) {
+  expect_to_follow(own, calls)
+}
+
+// Generated calls seldom have many pops in a row.
+test "bursts of pushes and pops agree with a plain list, and the structure is given back" (
+  own: List<Int>,
+  bursts: List<(List<SmallNumber>, SmallNumber)>,
+) {
+  var calls = List<Call>()
+  for (priorities, pops) in bursts {
+    calls.push(:push(priorities))
+    calls.grow_by(pops, :pop)
+  }
+
+  expect_to_follow(own, calls)
+}
+
+test "a long run that's mostly renewals agrees with a plain list" (seed: u64) {
   swap_share = each(0, 4)
-  var queue = PriorityQueue<Recorder>.new(Recorder {}), rng = random.new(seed)
+  var rng = random.new(seed)
   calls = List<Call>.filled_by(300, _ => {
     match rng.below(12 + swap_share) {
       0 | 1 => :push([rng.below(10), rng.below(10)])
@@ -142,17 +174,25 @@ test "so does a long run that's mostly renewals" (seed: u64) {
     }
   })
 
-  _ = follow_calls(edit queue, calls)
+  expect_to_follow([], calls)
+}
+
+// ## Other queues and copies
+
+// Returns a queue that has had our calls, and the handles that another gave during theirs.
+fn with_foreign_handles(ours: [Call], theirs: [Call]) -> (PriorityQueue<Recorder>, List<Handle>) {
+  var queue = PriorityQueue<Recorder>.new(Recorder {})
+  var other = PriorityQueue<Recorder>.new(Recorder {})
+  _ = follow_calls(edit queue, ours)
+  (queue, follow_calls(edit other, theirs))
 }
 
 test "another queue's handle is dead or names a waiting item, and never panics" (
   theirs: List<Call>,
   ours: List<Call>,
 ) {
-  var other = PriorityQueue<Recorder>.new(Recorder {})
-  var queue = PriorityQueue<Recorder>.new(Recorder {})
-  _ = follow_calls(edit queue, ours)
-  for handle in follow_calls(edit other, theirs) {
+  var (queue, handles) = with_foreign_handles(ours, theirs)
+  for handle in handles {
     size = queue.size()
     is_waiting = queue.priority_of(handle) is not none
     expect queue.change_priority(handle, 5) == is_waiting
@@ -165,10 +205,8 @@ test "a swap with another queue's handle loses no item, and never panics" (
   theirs: List<Call>,
   ours: List<Call>,
 ) {
-  var other = PriorityQueue<Recorder>.new(Recorder {})
-  var queue = PriorityQueue<Recorder>.new(Recorder {})
-  _ = follow_calls(edit queue, ours)
-  for handle in follow_calls(edit other, theirs) {
+  var (queue, handles) = with_foreign_handles(ours, theirs)
+  for handle in handles {
     before = queue.structure().items + [-1]
     is_waiting = queue.priority_of(handle) is not none
     outcome = queue.swap(handle, -1)
