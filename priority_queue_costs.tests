@@ -7,40 +7,61 @@ import ./helpers { Recorder, swap_waiting }
 import ./priority_queue_model { Call, SmallNumber, follow_calls }
 import ./rollback { Handle, PriorityQueue }
 
-fn expect_one_rollback(take queue: PriorityQueue<Recorder>, handle: Handle) {
+// Returns a queue of the items `0..size`, each at its own number, and their handles.
+fn rising_queue(size: Size) -> (PriorityQueue<Recorder>, List<Handle>) {
+  var queue = PriorityQueue<Recorder>.new(Recorder {})
+  handles = List.filled_by(size, item => queue.push(item, priority: item))
+  (queue, handles)
+}
+
+// This and the next two do the least possible work on a copy of the structure, and expect the queue
+// to have done the same. A Recorder counts its calls, so any more work would make the two differ.
+fn push_with_one_addition(edit queue: PriorityQueue<Recorder>, item: Int, priority: Int) -> Handle {
+  var expected = copy queue.structure()
+  expected.add(item)
+  handle = queue.push(item, priority)
+  expect queue.structure() == expected
+  handle
+}
+
+fn withdraw_with_one_rollback(edit queue: PriorityQueue<Recorder>, handle: Handle, item: Int) {
   var expected = copy queue.structure()
   expected.roll_back()
-  expect queue.withdraw(handle) == -1 and queue.structure() == expected
+  expect queue.withdraw(handle) == item and queue.structure() == expected
+}
+
+fn swap_with_one_of_each(
+  edit queue: PriorityQueue<Recorder>,
+  handle: Handle,
+  was: Int,
+  now: Int,
+) -> Handle {
+  var expected = copy queue.structure()
+  expected.roll_back()
+  expected.add(now)
+  new_handle = swap_waiting(edit queue, handle, was, now)
+  expect queue.structure() == expected
+  new_handle
 }
 
 // ## The item that was just pushed or swapped in
 
 test "withdrawing the item that was just pushed takes one rollback and no addition" {
-  var queue = PriorityQueue<Recorder>.new(Recorder {})
-  handles = List.filled_by(10, item => queue.push(item, priority: item))
+  var (queue, handles) = rising_queue(10)
   for item in each(0, 1, 10)..10 { queue.change_priority(handles[item], 20 + item) }
-  before = copy queue.structure()
-  handle = queue.push(99, priority: each(-1, 0, 5, 10, 25, 99))
-  expect queue.withdraw(handle) == 99
-  expect queue.structure().total_additions() == before.total_additions() + 1
-  expect queue.structure().rollbacks == before.rollbacks + 1
+  handle = push_with_one_addition(edit queue, 99, priority: each(-1, 0, 5, 10, 25, 99))
+  withdraw_with_one_rollback(edit queue, handle, 99)
 }
 
 test "swapping the item that was just pushed takes one rollback and one addition, each time" {
-  var queue = PriorityQueue<Recorder>.new(Recorder {})
-  handles = List.filled_by(10, item => queue.push(item, priority: item))
+  var (queue, handles) = rising_queue(10)
   for item in each(0, 1, 10)..10 { queue.change_priority(handles[item], 20 + item) }
   var handle = queue.push(100, priority: each(-1, 0, 5, 10, 25, 99))
-  before = copy queue.structure()
-  for swaps in 1..=3 {
-    handle = swap_waiting(edit queue, handle, was: 99 + swaps, now: 100 + swaps)
-    expect queue.structure().total_additions() == before.total_additions() + swaps
-    expect queue.structure().rollbacks == before.rollbacks + swaps
+  for item in 100..103 {
+    handle = swap_with_one_of_each(edit queue, handle, was: item, now: item + 1)
   }
 
-  expect queue.withdraw(handle) == 103
-  expect queue.structure().total_additions() == before.total_additions() + 3
-  expect queue.structure().rollbacks == before.rollbacks + 4
+  withdraw_with_one_rollback(edit queue, handle, 103)
 }
 
 test "an item that was swapped in is withdrawn with one rollback, though the next was renewed" {
@@ -49,10 +70,7 @@ test "an item that was swapped in is withdrawn with one rollback, though the nex
   one = queue.push(1, priority: 1)
   queue.change_priority(two, 3)
   nine = swap_waiting(edit queue, one, was: 1, now: 9)
-  before = copy queue.structure()
-  expect queue.withdraw(nine) == 9
-  expect queue.structure().rollbacks == before.rollbacks + 1
-  expect queue.structure().total_additions() == before.total_additions()
+  withdraw_with_one_rollback(edit queue, nine, 9)
   expect queue.lowest_priority() == 3 and queue.structure().items == [2]
 }
 
@@ -63,11 +81,13 @@ test "after any calls, an item that's pushed or swapped in is withdrawn by one r
   var queue = PriorityQueue<Recorder>.new(Recorder {})
   for handle in follow_calls(edit queue, calls) {
     var swapping = copy queue
-    if swapping.swap(handle, -1) is :swapped(_, newest) { expect_one_rollback(swapping, newest) }
+    if swapping.swap(handle, -1) is :swapped(_, newest) {
+      withdraw_with_one_rollback(edit swapping, newest, -1)
+    }
   }
 
   pushed = queue.push(-1, priority)
-  expect_one_rollback(queue, pushed)
+  withdraw_with_one_rollback(edit queue, pushed, -1)
 }
 
 test "a swap costs no more than a withdrawal and a push, and its item counts as just pushed" (
@@ -94,8 +114,7 @@ test "a swap costs no more than a withdrawal and a push, and its item counts as 
 test "withdrawing items oldest first costs what popping them does, and a swap adds one push" {
   size = 200
   swaps_first = each(false, true)
-  var queue = PriorityQueue<Recorder>.new(Recorder {})
-  var handles = List.filled_by(size, item => queue.push(item, priority: item))
+  var (queue, handles) = rising_queue(size)
   for item in 0..size {
     if swaps_first {
       handles[item] = swap_waiting(edit queue, handles[item], was: item, now: item)
@@ -171,8 +190,7 @@ test "a priority queue makes a logarithmic number of additions, on average" {
 
 test "renewing the item that's due makes a logarithmic number of additions, on average" {
   size = 500
-  var queue = PriorityQueue<Recorder>.new(Recorder {})
-  handles = List.filled_by(size, item => queue.push(item, priority: item))
+  var (queue, handles) = rising_queue(size)
   for turn in 0..4 * size {
     queue.change_priority(handles[turn % size], size + turn)
     expect queue.lowest_priority() == turn + 1
