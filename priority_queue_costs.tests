@@ -6,6 +6,7 @@ import random
 import ./helpers { Recorder, swap_waiting }
 import ./priority_queue_model { Call, SmallNumber, follow_calls }
 import ./rollback { Handle, PriorityQueue }
+import ./test/support/patterns { Pattern }
 
 // Returns a queue of the items `0..size`, each at its own number, and their handles.
 fn rising_queue(size: Size) -> (PriorityQueue<Recorder>, List<Handle>) {
@@ -154,14 +155,15 @@ test "renewals don't pile up to make one withdrawal cost more than a few times t
 
 // ## Averages over long runs
 
-// Handles mustn't cost a program that ignores them any additions.
-table Pattern | additions_before_handles: Int {
-  rising      | 38_168
-  falling     | 4000
-  equal       | 38_168
-  scattered   | 21_058
-  deadlines   | 38_106
-  zigzag      | 21_619
+// What the next test makes today. Its bound is loose, so these catch a change that adds a few more.
+table measured_additions(pattern: Pattern) -> Int {
+  :rising    => 38_168
+  :falling   => 4000
+  :equal     => 38_168
+  :scattered => 21_058
+  :deadlines => 38_106
+  :zigzag    => 21_619
+  :ruler     => 25_656
 }
 
 test "a priority queue makes a logarithmic number of additions, on average" {
@@ -170,22 +172,13 @@ test "a priority queue makes a logarithmic number of additions, on average" {
   pushes = 4 * size
   var queue = PriorityQueue<Recorder>.new(Recorder {}), rng = random.new(1)
   for item in 0..pushes {
-    priority = match pattern {
-      :rising => item
-      :falling => -item
-      :equal => 0
-      :scattered => rng.below(size)
-      :deadlines => item + rng.below(2 * size)
-      :zigzag => if item % 2 == 0 { item } else { -item }
-    }
-
-    queue.push(item, priority)
+    queue.push(item, pattern.priority_of(item, pushes, spread: size, edit rng))
     if queue.size() == size { queue.pop() }
   }
 
   while not queue.is_empty() { queue.pop() }
   expect queue.structure().total_additions() <= 2 * size.bit_width() * pushes
-  expect queue.structure().total_additions() <= pattern.additions_before_handles
+  expect queue.structure().total_additions() <= measured_additions(pattern)
 }
 
 test "renewing the item that's due makes a logarithmic number of additions, on average" {

@@ -7,6 +7,8 @@
 import random
 import rollback { Lifetime, PriorityQueue, Question, Queue, Undoable }
 
+import ./support/patterns { Pattern }
+
 const small_size = 512
 const large_size = 256 * small_size
 
@@ -63,20 +65,6 @@ fn Shape.pops_after(self, pushed: Int, item_count: Int) -> Int {
   }
 }
 
-type Pattern = rising | falling | equal | scattered | deadlines | zigzag | ruler
-
-fn Pattern.priority_of(self, item: Int, item_count: Int, edit rng: random.Rng) -> Int {
-  match self {
-    :rising => item
-    :falling => -item
-    :equal => 0
-    :scattered => rng.below(item_count)
-    :deadlines => item + rng.below(item_count / 2)
-    :zigzag => if item % 2 == 0 { item } else { -item }
-    :ruler => -(item + 1).trailing_zeros()
-  }
-}
-
 fn run_queue(shape: Shape, item_count: Int) {
   var queue = Queue.new(Tally.new(item_count)), total = 0
   for item in 0..item_count {
@@ -95,7 +83,7 @@ fn run_queue(shape: Shape, item_count: Int) {
 fn run_priority_queue(shape: Shape, pattern: Pattern, item_count: Int) {
   var queue = PriorityQueue<Tally>.new(Tally.new(item_count)), total = 0, rng = random.new(1)
   for item in 0..item_count {
-    queue.push(item, pattern.priority_of(item, item_count, edit rng))
+    queue.push(item, pattern.priority_of(item, item_count, spread: item_count, edit rng))
     total += item
     check(queue.lowest_priority() is not none, "there's no lowest priority")
     for _ in 0..shape.pops_after(item + 1, item_count) { total -= queue.pop() else 0 }
