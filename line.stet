@@ -300,25 +300,11 @@ spec fn are_in_place<Item: Owned, Priority: Ordered + Owned>(
   }
 }
 
-// It's opaque so that proofs go by the two laws below. If they look inside it, they get lost on a
-// priority that holds a list or an array.
+// It's opaque so that proofs go by `any_two_ranks_compare` and `ranks_are_transitive`. If they look
+// inside it, they get lost on a priority that holds a list or an array.
 spec fn leaves_no_later<Priority: Ordered + Owned>(a: Rank<Priority>, b: Rank<Priority>) -> Bool {
   opaque
   if a.priority == b.priority { a.arrival <= b.arrival } else { a.priority < b.priority }
-}
-
-proof fn any_two_ranks_compare<Priority: Ordered + Owned>(a: Rank<Priority>, b: Rank<Priority>) {
-  about leaves_no_later(a, b)
-  claim leaves_no_later(a, b) or leaves_no_later(b, a)
-}
-
-proof fn ranks_are_transitive<Priority: Ordered + Owned>(
-  a: Rank<Priority>,
-  b: Rank<Priority>,
-  c: Rank<Priority>,
-) {
-  about leaves_no_later(a, b), leaves_no_later(b, c)
-  claim if leaves_no_later(a, b) and leaves_no_later(b, c) { leaves_no_later(a, c) }
 }
 
 // Whether half of the top `depth` entries leave before every entry that's beneath them.
@@ -337,13 +323,6 @@ spec fn is_deep_enough<Item: Owned, Priority: Ordered + Owned>(
 
 spec fn is_power_of_two(number: Int) -> Bool {
   number == 1 or (number > 1 and number % 2 == 0 and is_power_of_two(number / 2))
-}
-
-proof fn no_power_between(power: Int) {
-  require is_power_of_two(power)
-  claim every number in power + 1..2 * power { not is_power_of_two(number) }
-
-  if power > 1 { no_power_between(power / 2) }
 }
 
 // Every entry's `lowest_at` is right.

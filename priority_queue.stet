@@ -279,6 +279,9 @@ internal spec fn PriorityQueue.reaches_only(self, handle: Handle, item: S.Item) 
 }
 
 // The additions that stand in a priority queue's structure are exactly the queue's items.
+//
+// It compares them one by one because a list of the bare items would take a `map`, which the prover
+// can't follow if the items are `()`.
 pub proof fn PriorityQueue.holds_its_items(self) {
   spec held = @line.stack.held()
   claim held.size == @items().size

@@ -152,19 +152,6 @@ pub proof fn Queue.holds_its_items(self) {
   prove every item in @stack.held() + @items() {
     @stack.held().count_of(item) == @items().count_of(item)
   } by {
-    halves_add_up(@stack.entries, item)
+    each_copy_is_in_one_half(@stack.entries, item)
   }
-}
-
-proof fn half_sizes_add_up<Item: Owned>(entries: [Entry<Item, Half>]) {
-  claim items_in(entries, :front).size + items_in(entries, :back).size == entries.size
-
-  if entries.size > 0 { half_sizes_add_up(entries[..entries.size - 1]) }
-}
-
-proof fn halves_add_up<Item: Owned>(entries: [Entry<Item, Half>], item: Item) {
-  claim items_of(entries).count_of(item)
-    == items_in(entries, :front).count_of(item) + items_in(entries, :back).count_of(item)
-
-  if entries.size > 0 { halves_add_up(entries[..entries.size - 1], item) }
 }

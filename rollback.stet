@@ -3,7 +3,7 @@
 
 pub module
 
-part timeline, queue, priority_queue, line, proofs/timeline, proofs/line
+part timeline, queue, priority_queue, line, proofs/timeline, proofs/queue, proofs/line
 
 import ./ledger { Ledger }
 import ./schedule

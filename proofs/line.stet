@@ -1,4 +1,20 @@
+// The lemmas that the proofs in line.stet and priority_queue.stet use.
+
 part of rollback
+
+proof fn any_two_ranks_compare<Priority: Ordered + Owned>(a: Rank<Priority>, b: Rank<Priority>) {
+  about leaves_no_later(a, b)
+  claim leaves_no_later(a, b) or leaves_no_later(b, a)
+}
+
+proof fn ranks_are_transitive<Priority: Ordered + Owned>(
+  a: Rank<Priority>,
+  b: Rank<Priority>,
+  c: Rank<Priority>,
+) {
+  about leaves_no_later(a, b), leaves_no_later(b, c)
+  claim if leaves_no_later(a, b) and leaves_no_later(b, c) { leaves_no_later(a, c) }
+}
 
 proof fn Line.lowest_is_due_first(self) {
   require @size() > 0
@@ -39,4 +55,11 @@ proof fn one_replaced<T: Exact>(after: [T], before: [T], at: Int, changed: T) {
   require is_permutation(after, before.with_item_at(at, changed))
     or is_permutation(after, before.without(at) + [changed])
   claim is_permutation(after + [before[at]], before + [changed])
+}
+
+proof fn no_power_between(power: Int) {
+  require is_power_of_two(power)
+  claim every number in power + 1..2 * power { not is_power_of_two(number) }
+
+  if power > 1 { no_power_between(power / 2) }
 }
