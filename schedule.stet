@@ -16,7 +16,7 @@ import ./witness { Witness }
 // Says that the lifetime at this position in the caller's list is alive for the turns `start..end`.
 data Span { lifetime: Size, start: Size, end: Size }
 
-// Fills in the sheet by calling `ask` at each turn, while the structure holds the items that are
+// Fills in the sheet by calling `query` at each turn, while the structure holds the items that are
 // alive at that turn's time. It's `internal` for the reason that ledger.stet gives.
 internal fn run<S: Undoable, W: Witness<S>, Time: Ordered, About, Answer: Owned, E>(
   edit structure: S,
@@ -25,7 +25,7 @@ internal fn run<S: Undoable, W: Witness<S>, Time: Ordered, About, Answer: Owned,
   abouts: [read About],
   edit sheet: Sheet<S, Answer>,
   edit calls: ProofOnly<Ledger<S, W>>,
-  ask: fn(S, About) -> Answer fails E,
+  query: fn(S, About) -> Answer fails E,
 ) fails E {
   proved require are_in_order(lifetimes, times)
   proved require identical(calls, Ledger<S, W>.opened_on(structure))
@@ -34,7 +34,7 @@ internal fn run<S: Undoable, W: Witness<S>, Time: Ordered, About, Answer: Owned,
   // The structure gets the calls that are in the ledger, and no others.
   claim calls.is_true_to(structure, lifetimes) and identical(calls.found, old calls.found)
 
-  // Every addition is rolled back, even if `ask` fails.
+  // Every addition is rolled back, even if `query` fails.
   claim calls.held.size == 0
 
   // At each turn, every item that's alive is held once, and nothing else is held.
@@ -47,9 +47,9 @@ internal fn run<S: Undoable, W: Witness<S>, Time: Ordered, About, Answer: Owned,
     }
   }
 
-  // Each turn's answer is the one that `ask` gave then.
+  // Each turn's answer is the one that `query` gave then.
   claim if succeeds { sheet.answers.size == times.size }
-  claim if succeeds { sheet.is_right(abouts, ask) }
+  claim if succeeds { sheet.is_right(abouts, query) }
   claim if succeeds { calls.is_true_to_each(sheet.structures, lifetimes) }
 
   // No item is added more than twice for each binary digit in the number of turns.
@@ -64,7 +64,7 @@ internal fn run<S: Undoable, W: Witness<S>, Time: Ordered, About, Answer: Owned,
     few_additions(spans, index, times.size, levels)
   }
 
-  visit(edit structure, lifetimes, abouts, edit spans, 0, times.size, edit sheet, edit calls, ask)
+  visit(edit structure, lifetimes, abouts, edit spans, 0, times.size, edit sheet, edit calls, query)
 }
 
 // Finds the turns at which each item is alive, given the turns' times, which are in order.
@@ -109,7 +109,7 @@ fn turns_before<Time: Ordered>(times: [Time], limit: Time) -> Size {
   times.partition_point(time => time < limit)
 }
 
-// Calls `ask` for each turn in `low..high`, having added the items of the spans that have that
+// Calls `query` for each turn in `low..high`, having added the items of the spans that have that
 // turn. It leaves the structure as it found it, and only reorders the spans.
 fn visit<S: Undoable, W: Witness<S>, Time, About, Answer: Owned, E>(
   edit structure: S,
@@ -120,7 +120,7 @@ fn visit<S: Undoable, W: Witness<S>, Time, About, Answer: Owned, E>(
   high: Size,
   edit sheet: Sheet<S, Answer>,
   edit calls: ProofOnly<Ledger<S, W>>,
-  ask: fn(S, About) -> Answer fails E,
+  query: fn(S, About) -> Answer fails E,
 ) fails E {
   require low < high
   proved require high <= abouts.size and are_within(spans, lifetimes.size)
@@ -135,7 +135,7 @@ fn visit<S: Undoable, W: Witness<S>, Time, About, Answer: Owned, E>(
   claim if succeeds { calls.held_when_asked.size == high == sheet.answers.size }
   claim if succeeds { carries_out(all, low, high, start, history_of(calls)) }
   claim if succeeds { calls.is_true_to_each(sheet.structures, lifetimes) }
-  claim if succeeds and (old sheet).is_right(abouts, ask) { sheet.is_right(abouts, ask) }
+  claim if succeeds and (old sheet).is_right(abouts, query) { sheet.is_right(abouts, query) }
   decreases high - low
 
   (covering, overlapping) = group_spans(edit spans, low, high)
@@ -145,15 +145,15 @@ fn visit<S: Undoable, W: Witness<S>, Time, About, Answer: Owned, E>(
 
   {
     if high - low == 1 {
-      ledger.ask(structure, abouts, low, edit sheet, edit calls, ask)
+      ledger.ask(structure, abouts, low, edit sheet, edit calls, query)
       proof one_turn_is_enough(split, low, start, history_of(calls))
     } else {
-      middle = (low + high) / 2
+      mid = (low + high) / 2
       edit rest = spans[covering..overlapping]
-      visit(edit structure, lifetimes, abouts, edit rest, low, middle, edit sheet, edit calls, ask)
+      visit(edit structure, lifetimes, abouts, edit rest, low, mid, edit sheet, edit calls, query)
       spec halfway = history_of(calls)
       spec reordered = rest
-      visit(edit structure, lifetimes, abouts, edit rest, middle, high, edit sheet, edit calls, ask)
+      visit(edit structure, lifetimes, abouts, edit rest, mid, high, edit sheet, edit calls, query)
       proof two_halves_are_enough(split, reordered, low, high, start, halfway, history_of(calls))
       proof permutation_transitive(rest, reordered, split.partial)
     }
