@@ -11,7 +11,8 @@ fn Rank.is_before(self, other: Rank<Priority>) -> Bool {
   @priority < other.priority or (@priority == other.priority and @arrival < other.arrival)
 }
 
-type Ranked<Priority: Ordered + Owned> {
+// What the line keeps beside each item in its stack.
+type LineTag<Priority: Ordered + Owned> {
   // The rank that the item had when it was last added. It may have been raised since.
   rank: Rank<Priority>,
   // The position of the lowest rank, among this entry and all that are beneath it.
@@ -29,7 +30,7 @@ data Waiting<Item: Owned, Priority: Ordered + Owned> {
 // Raising a rank doesn't move its item. The stack goes on using the old rank, which can only make
 // the item seem due too soon, and the item takes its new one when it's next lifted off.
 type Line<S: Undoable + Owned, Priority: Ordered + Owned> {
-  stack: UndoStack<S, Ranked<Priority>>,
+  stack: UndoStack<S, LineTag<Priority>>,
   slots: Slots,
   // The ranks that have been raised, by position. It may stop short of the stack's top, so it's
   // empty if no priority ever changes.
@@ -48,6 +49,14 @@ fn Line.new(take structure: S) -> Line<S, Priority> {
   Line { stack: UndoStack.new(structure), slots: Slots.new(), raised: [] }
 }
 
+fn Line.structure(self) -> read S {
+  claim identical(result, @stack.structure)
+
+  @stack.structure
+}
+
+fn Line.into_structure(take self) -> S { (take @stack).into_structure() }
+
 fn Line.size(self) -> Size { @stack.entries.size }
 
 // The present rank of the item at a position.
@@ -59,6 +68,9 @@ fn Line.rank_at(self, at: Size) -> read Rank<Priority> {
 
 // The position of the item that the stack takes to be due first.
 fn Line.lowest_at(self) -> Size { @stack.entries[@size() - 1].tag.lowest_at }
+
+// That item's rank, as the stack knows it.
+fn Line.lowest_rank(self) -> read Rank<Priority> { lowest_rank_in(@stack.entries) }
 
 // Whether that item really is due first, because its rank hasn't been raised.
 fn Line.is_settled(self) -> Bool {
@@ -85,14 +97,15 @@ fn Line.push(edit self, take item: S.Item, take rank: Rank<Priority>) {
   claim identical(@items(), (old self).items() + [pushed])
 
   var lowest_at = @size()
-  if @stack.entries.last() is some(top) and lowest_rank(@stack.entries).is_before(rank) {
+  if @stack.entries.last() is some(top) and @lowest_rank().is_before(rank) {
     lowest_at = top.tag.lowest_at
   }
 
-  @stack.push(item, Ranked { rank, lowest_at })
+  @stack.push(item, LineTag { rank, lowest_at })
 }
 
-fn Line.pop(edit self) -> Waiting<S.Item, Priority> {
+// Takes off the item that was added last, whether or not it's due.
+fn Line.lift_top(edit self) -> Waiting<S.Item, Priority> {
   proved require @size() > 0
   claim identical(@items() + [result], (old self).items())
 
@@ -110,7 +123,7 @@ fn Line.lift_from(edit self, start: Size) -> List<Waiting<S.Item, Priority>> {
 
   var lifted = List<Waiting<S.Item, Priority>>()
   lifted.reserve(@size() - start)
-  for _ in start..@size() { lifted.push(@pop()) }
+  for _ in start..@size() { lifted.push(@lift_top()) }
 
   lifted
 }
@@ -129,7 +142,7 @@ fn Line.put_back(edit self, take lifted: List<Waiting<S.Item, Priority>>) {
 }
 
 // Takes out one item, and adds those that were above it again, in the same order.
-fn Line.remove(edit self, at: Size) -> Waiting<S.Item, Priority> {
+fn Line.lift_out(edit self, at: Size) -> Waiting<S.Item, Priority> {
   proved require at < @size()
   claim identical(result, (old self).items()[at])
   claim identical(@items(), (old self).items().without(at))
@@ -155,7 +168,7 @@ fn Line.withdraw(edit self, at: Size) -> Waiting<S.Item, Priority> {
 
   slot = @slots.slot_at(at)
   if at == @lowest_at() and at != @size() - 1 { @sort_top() }
-  leaving = @remove(@slots.position_of(slot))
+  leaving = @lift_out(@slots.position_of(slot))
 
   // If this waited until a swap had pushed its item, withdrawing that one would have to settle.
   @settle()
@@ -170,7 +183,7 @@ fn Line.set_rank(edit self, at: Size, take rank: Rank<Priority>) {
     or identical(@items(), (old self).items().without(at) + [changed])
 
   if rank.is_before(@stack.entries[at].tag.rank) {
-    Waiting { item, .. } = @remove(at)
+    Waiting { item, .. } = @lift_out(at)
     @push(item, rank)
   } else {
     for _ in @raised.size..at + 1 { @raised.push(none) }
@@ -191,7 +204,7 @@ fn Line.settle(edit self) {
     decreases @raised.size
 
     if @lowest_at() == @size() - 1 {
-      Waiting { item, rank, .. } = @pop()
+      Waiting { item, rank, .. } = @lift_top()
       @push(item, rank)
     } else {
       @sort_top()
@@ -228,8 +241,8 @@ fn Line.sort_top(edit self) {
   @put_back(lifted)
 }
 
-fn lowest_rank<Item: Owned, Priority: Ordered + Owned>(
-  entries: [Entry<Item, Ranked<Priority>>],
+fn lowest_rank_in<Item: Owned, Priority: Ordered + Owned>(
+  entries: [Entry<Item, LineTag<Priority>>],
 ) -> read Rank<Priority> {
   entries[entries[entries.size - 1].tag.lowest_at].tag.rank
 }
@@ -240,7 +253,7 @@ fn lowest_rank<Item: Owned, Priority: Ordered + Owned>(
 // Sorting k entries then puts the next k / 2 to leave on top, and it takes k / 4 pushes or pops
 // before that depth is needed again. So each power of two costs a few additions a call, on average.
 fn where_to_sort_from<Item: Owned, Priority: Ordered + Owned>(
-  entries: [Entry<Item, Ranked<Priority>>],
+  entries: [Entry<Item, LineTag<Priority>>],
 ) -> Size {
   proved require entries.size > 0 and knows_lowest_ranks(entries)
   claim result <= entries[entries.size - 1].tag.lowest_at
@@ -262,7 +275,7 @@ fn where_to_sort_from<Item: Owned, Priority: Ordered + Owned>(
     }
 
     start = entries.size - depth
-    lowest_beneath = lowest_rank(entries[..start])
+    lowest_beneath = lowest_rank_in(entries[..start])
     leaving_first = entries[start..].count(entry => entry.tag.rank.is_before(lowest_beneath))
     prove is_deep_enough(entries, depth) == (2 * leaving_first >= depth)
     if 2 * leaving_first >= depth { return start }
@@ -309,7 +322,7 @@ spec fn leaves_no_later<Priority: Ordered + Owned>(a: Rank<Priority>, b: Rank<Pr
 
 // Whether half of the top `depth` entries leave before every entry that's beneath them.
 spec fn is_deep_enough<Item: Owned, Priority: Ordered + Owned>(
-  entries: [Entry<Item, Ranked<Priority>>],
+  entries: [Entry<Item, LineTag<Priority>>],
   depth: Int,
 ) -> Bool {
   if not 0 < depth <= entries.size { return false }
@@ -327,7 +340,7 @@ spec fn is_power_of_two(number: Int) -> Bool {
 
 // Every entry's `lowest_at` is right.
 spec fn knows_lowest_ranks<Item: Owned, Priority: Ordered + Owned>(
-  entries: [Entry<Item, Ranked<Priority>>],
+  entries: [Entry<Item, LineTag<Priority>>],
 ) -> Bool {
   every at, entry in entries {
     entry.tag.lowest_at <= at and every other in 0..=at {

@@ -49,15 +49,15 @@ pub fn PriorityQueue.new(take structure: S) -> PriorityQueue<S, Priority> {
 
 // Returns the structure to query, which holds exactly the queue's items.
 pub fn PriorityQueue.structure(self) -> read S {
-  claim identical(result, @line.stack.structure)
+  claim identical(result, @line.structure())
 
-  @line.stack.structure
+  @line.structure()
 }
 
 pub fn PriorityQueue.size(self) -> Size {
   claim result == @items().size
 
-  @line.stack.entries.size
+  @line.size()
 }
 
 pub fn PriorityQueue.is_empty(self) -> Bool {
@@ -75,7 +75,7 @@ pub fn PriorityQueue.lowest_priority(self) -> read Priority? {
   }
 
   if @is_empty() { return none }
-  lowest_rank(@line.stack.entries).priority
+  @line.lowest_rank().priority
 }
 
 // Returns an item's present priority in constant time, or none if the item has left.
@@ -143,7 +143,7 @@ pub fn PriorityQueue.pop(edit self) -> ignorable S.Item? {
   // The item that's due first is now on top.
   prove every other in before { leaves_no_later(leaving.rank, other.rank) }
   prove any left in (old self).items() { identical(left, leaving) }
-  Waiting { item, .. } = @line.pop()
+  Waiting { item, .. } = @line.lift_top()
   @line.settle()
   prove every other in @line.items() { other.slot != leaving.slot }
   prove is_permutation(@line.items() + [leaving], (old self).items())
@@ -241,7 +241,7 @@ pub fn PriorityQueue.swap(edit self, handle: Handle, take item: S.Item) -> Swap<
 internal fn too_many_swaps() -> never { panic("a priority queue has had 2^63 swaps") }
 
 // Removes every item, and returns the structure as it was given.
-pub fn PriorityQueue.into_structure(take self) -> S { (take @line.stack).into_structure() }
+pub fn PriorityQueue.into_structure(take self) -> S { (take @line).into_structure() }
 
 // Returns the position in the line of a handle's item, if that's still waiting.
 fn PriorityQueue.find(self, handle: Handle) -> Size? {
