@@ -148,6 +148,8 @@ fn Line.lift_out(edit self, at: Size) -> Waiting<S.Item, Priority> {
   claim identical(@items(), (old self).items().without(at))
   claim @next_slot() == result.slot
 
+  // Every pop comes this way, so it mustn't cost a list.
+  if at == @size() - 1 { return @lift_top() }
   var lifted = @lift_from(at)
 
   // Its slot goes to the top, where the next push will take it.
@@ -178,9 +180,9 @@ fn Line.withdraw(edit self, at: Size) -> Waiting<S.Item, Priority> {
 // Only a rank that's lower than the one that the stack knows makes its item move.
 fn Line.set_rank(edit self, at: Size, take rank: Rank<Priority>) {
   proved require at < @size() and rank.arrival == @items()[at].rank.arrival
-  spec changed = Waiting { ..(old self).items()[at], rank: old rank }
-  claim identical(@items(), (old self).items().with_item_at(at, changed))
-    or identical(@items(), (old self).items().without(at) + [changed])
+  spec before = (old self).items()
+  spec changed = Waiting { ..before[at], rank: old rank }
+  claim @is_settled() and is_permutation(@items() + [before[at]], before + [changed])
 
   if rank.is_before(@stack.entries[at].tag.rank) {
     Waiting { item, .. } = @lift_out(at)
@@ -189,6 +191,12 @@ fn Line.set_rank(edit self, at: Size, take rank: Rank<Priority>) {
     for _ in @raised.size..at + 1 { @raised.push(none) }
     @raised[at] = rank
   }
+
+  // The item has stayed where it was or gone to the top, and the others have kept their order.
+  prove identical(@items(), before.with_item_at(at, changed))
+    or identical(@items(), before.without(at) + [changed])
+  @settle()
+  proof one_replaced(@items(), before, at, changed)
 }
 
 // Adds items again with their present ranks, until the one that seems due first really is.

@@ -135,18 +135,8 @@ pub fn PriorityQueue.pop(edit self) -> ignorable S.Item? {
   }
 
   if @is_empty() { return none }
-  if @line.lowest_at() != @size() - 1 { @line.sort_top() }
-
-  spec before = @line.items()
-  spec leaving = before[before.size - 1]
-
-  // The item that's due first is now on top.
-  prove every other in before { leaves_no_later(leaving.rank, other.rank) }
-  prove any left in (old self).items() { identical(left, leaving) }
-  Waiting { item, .. } = @line.lift_top()
-  @line.settle()
-  prove every other in @line.items() { other.slot != leaving.slot }
-  prove is_permutation(@line.items() + [leaving], (old self).items())
+  proof @line.lowest_is_due_first()
+  Waiting { item, .. } = @line.withdraw(@line.lowest_at())
   item
 }
 
@@ -173,9 +163,6 @@ pub fn PriorityQueue.change_priority(
 
   at = @find(handle) else return false
   @line.set_rank(at, Rank { priority, arrival: handle.arrival })
-  @line.settle()
-  spec before = (old self).items()
-  proof one_replaced(@line.items(), before, at, Waiting { ..before[at], rank })
   true
 }
 
