@@ -25,10 +25,13 @@ data Waiting<Item: Owned, Priority: Ordered + Owned> {
   slot: Size,
 }
 
-// A priority queue's items with their ranks, in the order that they stand in the structure.
+// A priority queue's items with their ranks, in the order that they stand in the structure. The
+// line decides every addition and rollback. The queue gives out ranks and handles, and says which
+// item is to change or leave.
 //
 // Raising a rank doesn't move its item. The stack goes on using the old rank, which can only make
-// the item seem due too soon, and the item takes its new one when it's next lifted off.
+// the item seem due too soon, and the item takes its new one when it's next lifted off. The line is
+// settled when the item that seems due first really is.
 type Line<S: Undoable + Owned, Priority: Ordered + Owned> {
   stack: UndoStack<S, LineTag<Priority>>,
   slots: Slots,
@@ -49,13 +52,15 @@ fn Line.new(take structure: S) -> Line<S, Priority> {
   Line { stack: UndoStack.new(structure), slots: Slots.new(), raised: [] }
 }
 
+fn Line.into_structure(take self) -> S { (take @stack).into_structure() }
+
+// ## Reading the line
+
 fn Line.structure(self) -> read S {
   claim identical(result, @stack.structure)
 
   @stack.structure
 }
-
-fn Line.into_structure(take self) -> S { (take @stack).into_structure() }
 
 fn Line.size(self) -> Size { @stack.entries.size }
 
@@ -92,6 +97,9 @@ fn Line.find(self, slot: Size, arrival: Int) -> Size? {
 // The slot that the next item to be pushed will have.
 fn Line.next_slot(self) -> Size { @slots.slot_at(@size()) }
 
+// ## The changes that the queue asks for
+// Each of these keeps the line settled.
+
 fn Line.push(edit self, take item: S.Item, take rank: Rank<Priority>) {
   spec pushed = Waiting { item: old item, rank: old rank, slot: (old self).next_slot() }
   claim identical(@items(), (old self).items() + [pushed])
@@ -104,64 +112,8 @@ fn Line.push(edit self, take item: S.Item, take rank: Rank<Priority>) {
   @stack.push(item, LineTag { rank, lowest_at })
 }
 
-// Takes off the item that was added last, whether or not it's due.
-fn Line.lift_top(edit self) -> Waiting<S.Item, Priority> {
-  proved require @size() > 0
-  claim identical(@items() + [result], (old self).items())
-
-  Entry { item, tag } = @stack.pop()
-  var rank = take tag.rank
-  if @raised.size > @stack.entries.size and @raised.pop() is some(some(raised)) { rank = raised }
-  Waiting { item, rank, slot: @next_slot() }
-}
-
-// Takes off the items from `start` up, and returns them with the top one first.
-fn Line.lift_from(edit self, start: Size) -> List<Waiting<S.Item, Priority>> {
-  proved require start <= @size()
-  claim @size() == start and identical(@items() + result.reversed(), (old self).items())
-  claim are_in_place(@slots, start, result)
-
-  var lifted = List<Waiting<S.Item, Priority>>()
-  lifted.reserve(@size() - start)
-  for _ in start..@size() { lifted.push(@lift_top()) }
-
-  lifted
-}
-
-// Adds the items again, so that the first one is on top. Their slots must be in place.
-fn Line.put_back(edit self, take lifted: List<Waiting<S.Item, Priority>>) {
-  proved require are_in_place(@slots, @size(), lifted)
-  spec all = (old self).items() + (old lifted).reversed()
-  claim identical(@items(), all)
-
-  while lifted.pop() is some(waiting) {
-    invariant identical(@items() + lifted.reversed(), all)
-
-    @push(take waiting.item, take waiting.rank)
-  }
-}
-
-// Takes out one item, and adds those that were above it again, in the same order.
-fn Line.lift_out(edit self, at: Size) -> Waiting<S.Item, Priority> {
-  proved require at < @size()
-  claim identical(result, (old self).items()[at])
-  claim identical(@items(), (old self).items().without(at))
-  claim @next_slot() == result.slot
-
-  // Every pop comes this way, so it mustn't cost a list.
-  if at == @size() - 1 { return @lift_top() }
-  var lifted = @lift_from(at)
-
-  // Its slot goes to the top, where the next push will take it.
-  lifted.rotate_right(1)
-  @slots.reorder(at, lifted, waiting => waiting.slot)
-  leaving = lifted.remove(0)
-  @put_back(lifted)
-  leaving
-}
-
-// Takes out any item. The one that's due first is sorted to the top, as it is for a pop, so that
-// those that are due after it are cheap to take out too.
+// Takes any item out of the line, for a pop, a withdrawal or a swap. The one that's due first is
+// sorted to the top, so that those that are due after it are cheap to take out too.
 fn Line.withdraw(edit self, at: Size) -> Waiting<S.Item, Priority> {
   proved require at < @size()
   claim identical(result, (old self).items()[at])
@@ -197,6 +149,65 @@ fn Line.set_rank(edit self, at: Size, take rank: Rank<Priority>) {
     or identical(@items(), before.without(at) + [changed])
   @settle()
   proof one_replaced(@items(), before, at, changed)
+}
+
+// ## The line's own steps
+// Only the line calls these, since it has to settle after it lifts or sorts.
+
+// Takes off the item that was added last, whether or not it's due.
+fn Line.lift_top(edit self) -> Waiting<S.Item, Priority> {
+  proved require @size() > 0
+  claim identical(@items() + [result], (old self).items())
+
+  Entry { item, tag } = @stack.pop()
+  var rank = take tag.rank
+  if @raised.size > @stack.entries.size and @raised.pop() is some(some(raised)) { rank = raised }
+  Waiting { item, rank, slot: @next_slot() }
+}
+
+// Takes off the items from `start` up, and returns them with the top one first.
+fn Line.lift_from(edit self, start: Size) -> List<Waiting<S.Item, Priority>> {
+  proved require start <= @size()
+  claim @size() == start and identical(@items() + result.reversed(), (old self).items())
+  claim are_in_place(@slots, start, result)
+
+  var lifted = List<Waiting<S.Item, Priority>>()
+  lifted.reserve(@size() - start)
+  for _ in start..@size() { lifted.push(@lift_top()) }
+
+  lifted
+}
+
+// Takes off one item, and adds those that were above it again, in the same order.
+fn Line.lift_out(edit self, at: Size) -> Waiting<S.Item, Priority> {
+  proved require at < @size()
+  claim identical(result, (old self).items()[at])
+  claim identical(@items(), (old self).items().without(at))
+  claim @next_slot() == result.slot
+
+  // Every pop comes this way, so it mustn't cost a list.
+  if at == @size() - 1 { return @lift_top() }
+  var lifted = @lift_from(at)
+
+  // Its slot goes to the top, where the next push will take it.
+  lifted.rotate_right(1)
+  @slots.reorder(at, lifted, waiting => waiting.slot)
+  leaving = lifted.remove(0)
+  @put_back(lifted)
+  leaving
+}
+
+// Adds the items again, so that the first one is on top. Their slots must be in place.
+fn Line.put_back(edit self, take lifted: List<Waiting<S.Item, Priority>>) {
+  proved require are_in_place(@slots, @size(), lifted)
+  spec all = (old self).items() + (old lifted).reversed()
+  claim identical(@items(), all)
+
+  while lifted.pop() is some(waiting) {
+    invariant identical(@items() + lifted.reversed(), all)
+
+    @push(take waiting.item, take waiting.rank)
+  }
 }
 
 // Adds items again with their present ranks, until the one that seems due first really is.
@@ -293,6 +304,8 @@ fn where_to_sort_from<Item: Owned, Priority: Ordered + Owned>(
 
   0
 }
+
+// ## Terms for claims
 
 // The items from the bottom of the stack up.
 spec fn Line.items(self) -> [Waiting<S.Item, Priority>] {
