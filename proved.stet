@@ -1,6 +1,8 @@
 // This file is only here for its proofs, and the package's users can't import it. Generic code is
 // proved for the types that it's given, so this gives it a structure that hides nothing: a list of
 // its items, in the order that they were added.
+//
+// Each `pub fn` is named for the rule that it proves.
 
 import ./rollback { Handle, Lifetime, PriorityQueue, Question, Queue, Undoable }
 import ./undo_stack { UndoStack }
@@ -17,6 +19,8 @@ pub Pile is Undoable {
   fn roll_back(edit self) { @items.pop() }
 }
 
+// ## What a timeline does to its structure
+
 data PileWitness {}
 
 PileWitness is Witness<Pile> {
@@ -25,34 +29,16 @@ PileWitness is Witness<Pile> {
   }
 }
 
-pub type Step = push(Int) | pop
+pub data Refused {}
 
-// Whatever is done to an undo stack, its structure holds what it began with and then the stack's
-// items. So each rollback undoes the entry that's popped, and none reaches the caller's own items.
-pub fn use_undo_stack(pile: Pile, steps: [Step]) -> UndoStack<Pile, ()> {
-  claim result.structure.items == pile.items + result.held()
-
-  var stack = UndoStack<Pile, ()>.new(pile)
-  for step in steps {
-    match step {
-      :push(item) => stack.push(item, ())
-      :pop => if stack.entries.size > 0 { _ = stack.pop() }
-    }
-  }
-
-  stack
-}
-
-// After any steps, `into_structure` gives back just what the stack was given.
-pub fn give_back(pile: Pile, steps: [Step]) -> Pile {
-  claim result.items == pile.items
-
-  use_undo_stack(pile, steps).into_structure()
+fn size_unless_refused(pile: Pile, should_fail: Bool) -> Int {
+  if should_fail { fail Refused {} }
+  pile.items.size
 }
 
 // Each question asks how many copies of one item the pile holds. Its answer counts those that the
 // pile began with, and the lifetimes of that item that take in the question's own time.
-pub fn count_copies(
+pub fn questions_see_exactly_the_living_items(
   edit pile: Pile,
   lifetimes: [Lifetime<Int>],
   questions: [Question<Int>],
@@ -76,7 +62,11 @@ pub fn count_copies(
 }
 
 // A timeline leaves its structure as it was found, however it ends.
-pub fn use_timeline(edit pile: Pile, lifetimes: [Lifetime<Int>], questions: [Question<Bool>]) {
+pub fn timeline_restores_its_structure(
+  edit pile: Pile,
+  lifetimes: [Lifetime<Int>],
+  questions: [Question<Bool>],
+) {
   claim pile.items == old pile.items
 
   if not lifetimes.all(life => life.from <= (life.until else life.from)) { return }
@@ -85,7 +75,7 @@ pub fn use_timeline(edit pile: Pile, lifetimes: [Lifetime<Int>], questions: [Que
 
 // `answer_timeline` adds nothing to `answer_in_turn`, so the claims above are true of it too. It
 // also ends without a panic. The recursion is only as deep as the number of questions has bits.
-pub fn use_public_timeline(
+pub fn answer_timeline_only_delegates_and_never_panics(
   edit pile: Pile,
   lifetimes: [Lifetime<Int>],
   questions: [Question<Bool>],
@@ -109,15 +99,10 @@ pub fn use_public_timeline(
   rollback.answer_timeline(edit pile, lifetimes, questions, size_unless_refused)
 }
 
-pub data Refused {}
-
-fn size_unless_refused(pile: Pile, should_fail: Bool) -> Int {
-  if should_fail { fail Refused {} }
-  pile.items.size
-}
+// ## Which timelines are refused
 
 // A timeline of floats is answered unless it has a NaN, or a lifetime that ends before it starts.
-pub fn use_float_timeline(
+pub fn refuses_exactly_the_bad_timelines(
   edit pile: Pile,
   lifetimes: [Lifetime<Int, F64>],
   questions: [Question<(), F64>],
@@ -138,7 +123,7 @@ pub data Stamp { day: Int, seconds: F64 }
 Stamp is Ordered
 
 // A NaN in any part of a time is refused, even where an earlier part would decide the order.
-pub fn use_compound_timeline(
+pub fn refuses_nan_in_any_part_of_a_time(
   edit pile: Pile,
   lifetimes: [Lifetime<Int, Stamp>],
   questions: [Question<(), Stamp>],
@@ -154,8 +139,37 @@ pub fn use_compound_timeline(
   _ = rollback.answer_timeline(edit pile, lifetimes, questions, (_, _) => ())
 }
 
+// ## What an undo stack does to its structure
+
+pub type Step = push(Int) | pop
+
+// Whatever is done to an undo stack, its structure holds what it began with and then the stack's
+// items. So each rollback undoes the entry that's popped, and none reaches the caller's own items.
+pub fn structure_follows_the_stack(pile: Pile, steps: [Step]) -> UndoStack<Pile, ()> {
+  claim result.structure.items == pile.items + result.held()
+
+  var stack = UndoStack<Pile, ()>.new(pile)
+  for step in steps {
+    match step {
+      :push(item) => stack.push(item, ())
+      :pop => if stack.entries.size > 0 { _ = stack.pop() }
+    }
+  }
+
+  stack
+}
+
+// After any steps, `into_structure` gives back just what the stack was given.
+pub fn stack_restores_its_structure(pile: Pile, steps: [Step]) -> Pile {
+  claim result.items == pile.items
+
+  structure_follows_the_stack(pile, steps).into_structure()
+}
+
+// ## The order in which items leave a priority queue
+
 // This has a priority queue's claims proved for floats, whose `==` and `<` go wrong on a NaN.
-pub fn first_to_leave(pile: Pile, first: F64, second: F64) -> Int? {
+pub fn lower_or_older_of_two_leaves_first(pile: Pile, first: F64, second: F64) -> Int? {
   claim result == if second < first { 2 } else { 1 }
 
   var queue = PriorityQueue<Pile, F64>.new(pile)
@@ -164,6 +178,47 @@ pub fn first_to_leave(pile: Pile, first: F64, second: F64) -> Int? {
   _ = queue.lowest_priority()
   queue.pop()
 }
+
+// A corrected item neither loses its turn nor jumps the line, even in a tie. Here 1 or 2 is
+// swapped for 3, which leaves first just when the item that it replaced would have.
+pub fn swapped_item_keeps_the_old_turn(
+  pile: Pile,
+  first: F64,
+  second: F64,
+  swaps_first: Bool,
+) -> Int? {
+  claim if swaps_first {
+    result == if second < first { 2 } else { 3 }
+  }
+
+  claim if not swaps_first {
+    result == if second < first { 3 } else { 1 }
+  }
+
+  var queue = PriorityQueue<Pile, F64>.new(pile)
+  one = queue.push(1, first)
+  two = queue.push(2, second)
+  outcome = queue.swap(if swaps_first { one } else { two }, 3)
+
+  // The item that wasn't swapped is still waiting.
+  prove outcome is :swapped(left, _) and left == if swaps_first { 1 } else { 2 }
+  prove queue.is_waiting(if swaps_first { two } else { one })
+  queue.pop()
+}
+
+// No swap changes the queue's size, or when its next item is due.
+pub fn swap_keeps_size_and_lowest_priority(
+  edit queue: PriorityQueue<Pile>,
+  handle: Handle,
+  item: Int,
+) {
+  claim queue.size() == (old queue).size()
+  claim queue.lowest_priority() == (old queue).lowest_priority()
+
+  _ = queue.swap(handle, item)
+}
+
+// ## Handles
 
 pub type Call = push(Int, Int) | pop | change(Handle, Int) | withdraw(Handle) | swap(Handle, Int)
 
@@ -186,7 +241,7 @@ fn make_call(edit queue: PriorityQueue<Pile>, call: Call, earlier: Handle) {
 }
 
 // Whatever calls come before and after a push, its handle reaches that item or nothing.
-pub fn withdraw_later(
+pub fn push_handle_reaches_only_its_item(
   edit queue: PriorityQueue<Pile>,
   item: Int,
   priority: Int,
@@ -206,7 +261,7 @@ pub fn withdraw_later(
 }
 
 // The same goes for the handle that a swap gives.
-pub fn withdraw_after_swap(
+pub fn swap_handle_reaches_only_its_item(
   edit queue: PriorityQueue<Pile>,
   old_handle: Handle,
   item: Int,
@@ -225,46 +280,64 @@ pub fn withdraw_after_swap(
   queue.withdraw(handle)
 }
 
-// No swap changes the queue's size, or when its next item is due.
-pub fn swap_any(edit queue: PriorityQueue<Pile>, handle: Handle, item: Int) {
-  claim queue.size() == (old queue).size()
-  claim queue.lowest_priority() == (old queue).lowest_priority()
-
-  _ = queue.swap(handle, item)
-}
-
-// A corrected item neither loses its turn nor jumps the line, even in a tie. Here 1 or 2 is
-// swapped for 3, which leaves first just when `first_to_leave` gives the item that it replaced.
-pub fn first_to_leave_after_swap(pile: Pile, first: F64, second: F64, swaps_first: Bool) -> Int? {
-  claim if swaps_first {
-    result == if second < first { 2 } else { 3 }
-  }
-
-  claim if not swaps_first {
-    result == if second < first { 3 } else { 1 }
-  }
-
-  var queue = PriorityQueue<Pile, F64>.new(pile)
-  one = queue.push(1, first)
-  two = queue.push(2, second)
-  outcome = queue.swap(if swaps_first { one } else { two }, 3)
-
-  // The item that wasn't swapped is still waiting.
-  prove outcome is :swapped(left, _) and left == if swaps_first { 1 } else { 2 }
-  prove queue.is_waiting(if swaps_first { two } else { one })
-  queue.pop()
-}
-
 // Once a handle's item has left, no calls bring the handle back to life.
-pub fn stay_dead(edit queue: PriorityQueue<Pile>, handle: Handle, calls: [Call]) {
+pub fn dead_handle_stays_dead(edit queue: PriorityQueue<Pile>, handle: Handle, calls: [Call]) {
   proved require queue.has_given(handle) and not queue.is_waiting(handle)
   claim not queue.is_waiting(handle)
 
   for call in calls { make_call(edit queue, call, handle) }
 }
 
+// ## The queues' calls end without a panic
+
+// Each of these calls ends without a panic, whatever the queue has been through.
+pub fn queue_calls_never_panic(take queue: Queue<Pile>, step: Step?) -> Pile {
+  claim never panics
+  claim terminates
+
+  if step is some(:push(item)) { queue.push(item) }
+  if step is some(:pop) { queue.pop() }
+  queue.into_structure()
+}
+
+// So does each of these, with any queue's handle. A `push` is left out, since it panics after 2^63
+// of them.
+pub fn pop_change_and_withdraw_never_panic(take queue: PriorityQueue<Pile>, call: Call?) -> Pile {
+  claim never panics
+  claim terminates
+
+  if call is some(:pop) { queue.pop() }
+  if call is some(:change(handle, priority)) { queue.change_priority(handle, priority) }
+  if call is some(:withdraw(handle)) { queue.withdraw(handle) }
+  queue.into_structure()
+}
+
+pub fn swap_only_panics_on_overflow(edit queue: PriorityQueue<Pile>, handle: Handle, item: Int) {
+  claim never panics except [rollback.too_many_swaps]
+  claim terminates
+
+  _ = queue.swap(handle, item)
+}
+
+pub fn priority_of_never_panics(queue: PriorityQueue<Pile>, handle: Handle) -> Int? {
+  claim never panics
+  claim terminates
+
+  queue.priority_of(handle)
+}
+
+pub fn lowest_priority_never_panics(queue: PriorityQueue<Pile>) -> Int? {
+  claim never panics
+  claim terminates
+
+  queue.lowest_priority()
+}
+
+// ## Other types
+// These have no claims of their own. Their calls have the package's claims proved for more types.
+
 // These two have the claims proved for lists, whose order is the hardest for the prover to follow.
-pub fn use_list_times(
+pub fn claims_hold_for_list_times(
   edit pile: Pile,
   lifetimes: [Lifetime<Int, List<F64>>],
   questions: [Question<(), List<F64>>],
@@ -272,7 +345,7 @@ pub fn use_list_times(
   _ = rollback.answer_timeline(edit pile, lifetimes, questions, (_, _) => ())
 }
 
-pub fn use_list_priorities(
+pub fn claims_hold_for_list_priorities(
   edit queue: PriorityQueue<Pile, List<F64>>,
   priority: List<F64>,
   handle: Handle,
@@ -298,7 +371,7 @@ pub Counter is Undoable {
 
 // This has every call's claims proved for items that are `()`. The prover can't follow some claims
 // about those, though it can for other types.
-pub fn use_empty_items(lifetimes: [Lifetime<()>], questions: [Question<()>]) {
+pub fn claims_hold_for_empty_items(lifetimes: [Lifetime<()>], questions: [Question<()>]) {
   var queue = Queue.new(Counter { count: 0 })
   queue.push(())
   queue.pop()
@@ -317,47 +390,4 @@ pub fn use_empty_items(lifetimes: [Lifetime<()>], questions: [Question<()>]) {
 
   var counter = leases.into_structure()
   _ = rollback.answer_timeline(edit counter, lifetimes, questions, (_, _) => ())
-}
-
-// Each of these calls ends without a panic, whatever the queue has been through.
-pub fn use_queue(take queue: Queue<Pile>, step: Step?) -> Pile {
-  claim never panics
-  claim terminates
-
-  if step is some(:push(item)) { queue.push(item) }
-  if step is some(:pop) { queue.pop() }
-  queue.into_structure()
-}
-
-// So does each of these, with any queue's handle. A `push` is left out, since it panics after 2^63
-// of them.
-pub fn use_priority_queue(take queue: PriorityQueue<Pile>, call: Call?) -> Pile {
-  claim never panics
-  claim terminates
-
-  if call is some(:pop) { queue.pop() }
-  if call is some(:change(handle, priority)) { queue.change_priority(handle, priority) }
-  if call is some(:withdraw(handle)) { queue.withdraw(handle) }
-  queue.into_structure()
-}
-
-pub fn use_swap(edit queue: PriorityQueue<Pile>, handle: Handle, item: Int) {
-  claim never panics except [rollback.too_many_swaps]
-  claim terminates
-
-  _ = queue.swap(handle, item)
-}
-
-pub fn look_up(queue: PriorityQueue<Pile>, handle: Handle) -> Int? {
-  claim never panics
-  claim terminates
-
-  queue.priority_of(handle)
-}
-
-pub fn peek(queue: PriorityQueue<Pile>) -> Int? {
-  claim never panics
-  claim terminates
-
-  queue.lowest_priority()
 }
