@@ -129,30 +129,19 @@ fn Line.withdraw(edit self, at: Size) -> Waiting<S.Item, Priority> {
   leaving
 }
 
-// Only a rank that's lower than the one that the stack knows makes its item move.
-fn Line.set_rank(edit self, at: Size, take rank: Rank<Priority>) {
+fn Line.change_rank(edit self, at: Size, take rank: Rank<Priority>) {
   proved require at < @size() and rank.arrival == @items()[at].rank.arrival
   spec before = (old self).items()
   spec changed = Waiting { ..before[at], rank: old rank }
   claim @is_settled() and is_permutation(@items() + [before[at]], before + [changed])
 
-  if rank.is_before(@stack.entries[at].tag.rank) {
-    Waiting { item, .. } = @lift_out(at)
-    @push(item, rank)
-  } else {
-    for _ in @raised.size..at + 1 { @raised.push(none) }
-    @raised[at] = rank
-  }
-
-  // The item has stayed where it was or gone to the top, and the others have kept their order.
-  prove identical(@items(), before.with_item_at(at, changed))
-    or identical(@items(), before.without(at) + [changed])
+  @set_rank(at, rank)
   @settle()
   proof one_replaced(@items(), before, at, changed)
 }
 
 // ## The line's own steps
-// Only the line calls these, since it has to settle after it lifts or sorts.
+// Only the line calls these, since it may have to settle after one.
 
 // Takes off the item that was added last, whether or not it's due.
 fn Line.lift_top(edit self) -> Waiting<S.Item, Priority> {
@@ -207,6 +196,22 @@ fn Line.put_back(edit self, take lifted: List<Waiting<S.Item, Priority>>) {
     invariant identical(@items() + lifted.reversed(), all)
 
     @push(take waiting.item, take waiting.rank)
+  }
+}
+
+// Only a rank that's lower than the one that the stack knows makes its item move.
+fn Line.set_rank(edit self, at: Size, take rank: Rank<Priority>) {
+  proved require at < @size() and rank.arrival == @items()[at].rank.arrival
+  spec changed = Waiting { ..(old self).items()[at], rank: old rank }
+  claim identical(@items(), (old self).items().with_item_at(at, changed))
+    or identical(@items(), (old self).items().without(at) + [changed])
+
+  if rank.is_before(@stack.entries[at].tag.rank) {
+    Waiting { item, .. } = @lift_out(at)
+    @push(item, rank)
+  } else {
+    for _ in @raised.size..at + 1 { @raised.push(none) }
+    @raised[at] = rank
   }
 }
 

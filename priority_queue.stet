@@ -162,7 +162,7 @@ pub fn PriorityQueue.change_priority(
   }
 
   at = @find(handle) else return false
-  @line.set_rank(at, Rank { priority, arrival: handle.arrival })
+  @line.change_rank(at, Rank { priority, arrival: handle.arrival })
   true
 }
 
