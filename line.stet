@@ -112,8 +112,22 @@ fn Line.push(edit self, take item: S.Item, take rank: Rank<Priority>) {
   @stack.push(item, LineTag { rank, lowest_at })
 }
 
-// Takes any item out of the line, for a pop, a withdrawal or a swap. The one that's due first is
-// sorted to the top, so that those that are due after it are cheap to take out too.
+// Takes out the item that's due first. `withdraw` would do the same, but takes a third longer when
+// there's nothing to sort.
+fn Line.pop(edit self) -> Waiting<S.Item, Priority> {
+  proved require @size() > 0 and @is_settled()
+  claim every other in (old self).items() { leaves_no_later(result.rank, other.rank) }
+  claim any left in (old self).items() { identical(left, result) }
+  claim @is_settled() and is_permutation(@items() + [result], (old self).items())
+  claim @next_slot() == result.slot
+
+  @bring_due_to_top()
+  leaving = @lift_top()
+  @settle()
+  leaving
+}
+
+// Takes out any item. If it's the one that's due first, the others move as they would for a pop.
 fn Line.withdraw(edit self, at: Size) -> Waiting<S.Item, Priority> {
   proved require at < @size()
   claim identical(result, (old self).items()[at])
@@ -121,7 +135,7 @@ fn Line.withdraw(edit self, at: Size) -> Waiting<S.Item, Priority> {
   claim @next_slot() == result.slot
 
   slot = @slots.slot_at(at)
-  if at == @lowest_at() and at != @size() - 1 { @sort_top() }
+  if at == @lowest_at() { @bring_due_to_top() }
   leaving = @lift_out(@slots.position_of(slot))
 
   // If this waited until a swap had pushed its item, withdrawing that one would have to settle.
@@ -174,8 +188,6 @@ fn Line.lift_out(edit self, at: Size) -> Waiting<S.Item, Priority> {
   claim identical(@items(), (old self).items().without(at))
   claim @next_slot() == result.slot
 
-  // Every pop comes this way, so it mustn't cost a list.
-  if at == @size() - 1 { return @lift_top() }
   var lifted = @lift_from(at)
 
   // Its slot goes to the top, where the next push will take it.
@@ -234,6 +246,12 @@ fn Line.settle(edit self) {
       @sort_top()
     }
   }
+}
+
+// Sorts the item that's due first to the top, so that those that are due after it are cheap to take
+// out too.
+fn Line.bring_due_to_top(edit self) {
+  if @lowest_at() != @size() - 1 { @sort_top() }
 }
 
 // Reorders the top of the stack, at least as far down as its lowest rank, so that the lower a rank

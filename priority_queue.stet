@@ -135,8 +135,7 @@ pub fn PriorityQueue.pop(edit self) -> ignorable S.Item? {
   }
 
   if @is_empty() { return none }
-  proof @line.lowest_is_due_first()
-  Waiting { item, .. } = @line.withdraw(@line.lowest_at())
+  Waiting { item, .. } = @line.pop()
   item
 }
 
