@@ -6,13 +6,8 @@
 # It takes some minutes, so the gate doesn't run it. Run it from the project's top.
 set -eu
 
-package=$PWD
-project=$(mktemp -d)
-trap 'rm -rf "$project"' EXIT
-cd "$project"
-
-grep '^stet ' "$package/package.stet" > package.stet
-stet add "$package" local/rollback
+. test/support/importing.sh
+start_project
 
 cat > kinds.stet <<'STET'
 pub type Dollars = Decimal(2)

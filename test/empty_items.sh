@@ -3,13 +3,8 @@
 # package's claims again for its own items, and the prover treats `()` unlike other types.
 set -eu
 
-package=$PWD
-project=$(mktemp -d)
-trap 'rm -rf "$project"' EXIT
-cd "$project"
-
-grep '^stet ' "$package/package.stet" > package.stet
-stet add "$package" local/rollback
+. test/support/importing.sh
+start_project
 
 cat > main.stet <<'STET'
 import local/rollback { Queue, Undoable }

@@ -6,13 +6,8 @@
 # proofs and still break a program whose times or priorities are floats.
 set -eu
 
-package=$PWD
-project=$(mktemp -d)
-trap 'rm -rf "$project"' EXIT
-cd "$project"
-
-grep '^stet ' "$package/package.stet" > package.stet
-stet add "$package" local/rollback
+. test/support/importing.sh
+start_project
 
 # The README's example, just as it's printed.
 sed -n '/^```stet$/,/^```$/p' "$package/README.md" | grep -v '^```' > readme.stet

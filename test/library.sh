@@ -4,13 +4,8 @@
 # nothing about the structure.
 set -eu
 
-package=$PWD
-project=$(mktemp -d)
-trap 'rm -rf "$project"' EXIT
-cd "$project"
-
-grep '^stet ' "$package/package.stet" > package.stet
-stet add "$package" local/rollback
+. test/support/importing.sh
+start_project
 
 cat > windows.stet <<'STET'
 pub module

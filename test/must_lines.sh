@@ -3,32 +3,7 @@
 # panic explicitly`.
 set -eu
 
-package=$PWD
-projects=$(mktemp -d)
-trap 'rm -rf "$projects"' EXIT
-
-# Starts a project with one file, from its name, its first lines, and a function's heading and body.
-start_project() {
-  cd "$(mktemp -d "$projects/XXXXXX")"
-  grep '^stet ' "$package/package.stet" > package.stet
-  stet add "$package" local/rollback
-  cat > "$1" <<STET
-$2
-
-import local/rollback { PriorityQueue, Queue, Undoable }
-
-type Pile { items: List<Int> = [] }
-
-Pile is Undoable {
-  fn add(edit self, item: Int) { @items.push(item) }
-  fn roll_back(edit self) { @items.pop() }
-}
-
-$3 {
-$4
-}
-STET
-}
+. test/support/importing.sh
 
 # Expects these calls to be refused, in this order, and no others.
 expect_refused() {
@@ -41,6 +16,15 @@ expect_refused() {
   sed -n 's/^[^ ]* [a-z]*: unproved: `\([a-z_]*\)` may panic.*/\1/p' report > refused
   printf '%s\n' "$@" | diff - refused
 }
+
+import_and_pile='import local/rollback { PriorityQueue, Queue, Undoable }
+
+type Pile { items: List<Int> = [] }
+
+Pile is Undoable {
+  fn add(edit self, item: Int) { @items.push(item) }
+  fn roll_back(edit self) { @items.pop() }
+}'
 
 allowed_calls='  var queue = Queue.new(Pile {})
   queue.push(1)
@@ -70,22 +54,71 @@ all_calls="$allowed_calls
 
 $other_calls"
 
-start_project main.stet 'must not panic' 'fn main()' "$allowed_calls"
+# A program that must not panic may make some calls.
+start_project
+cat > main.stet <<STET
+must not panic
+
+$import_and_pile
+
+fn main() {
+$allowed_calls
+}
+STET
 stet release main.stet
 
-start_project main.stet 'must not panic' 'fn main()' "$other_calls"
+# It's refused the others, apart from `priority_of`.
+start_project
+cat > main.stet <<STET
+must not panic
+
+$import_and_pile
+
+fn main() {
+$other_calls
+}
+STET
 expect_refused push lowest_priority change_priority swap withdraw pop answer_timeline
 
-start_project main.stet 'must only panic explicitly' 'fn main()' "$all_calls"
+# A program that may panic explicitly may make them all.
+start_project
+cat > main.stet <<STET
+must only panic explicitly
+
+$import_and_pile
+
+fn main() {
+$all_calls
+}
+STET
 stet release main.stet
 
-library='pub module
+# A library that must not panic is also refused `Queue.pop`.
+start_project
+cat > piles.stet <<STET
+pub module
 
-'
+must not panic
 
-start_project piles.stet "${library}must not panic" 'pub fn run()' "$allowed_calls"
+$import_and_pile
+
+pub fn run() {
+$allowed_calls
+}
+STET
 expect_refused pop
 
-start_project piles.stet "${library}must only panic explicitly" \
-  'pub fn run() fails rollback.BadTimeline' "$all_calls"
+# A library that may panic explicitly may make every call.
+start_project
+cat > piles.stet <<STET
+pub module
+
+must only panic explicitly
+
+$import_and_pile
+
+pub fn run() fails rollback.BadTimeline {
+$all_calls
+}
+STET
 stet release
