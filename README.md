@@ -9,78 +9,57 @@ Some structures can take an item and undo their latest addition, but can't remov
 | The oldest item with the lowest priority, live, by a pop or by its handle | `PriorityQueue` | O(log n) on average |
 | Any other item, live, by its handle | `PriorityQueue` | O(n) |
 
-Add it to your project with `stet add PATH_TO_THIS_FOLDER local/rollback`.
-
-## Example
-Give your structure `add` and `roll_back`. Its answers mustn't depend on the order in which its items were added.
+## A first program
+An auction keeps its highest bid. A bid of 90 stands from day 1 until day 5, and one of 40 stands from day 2 on. This program asks for the highest bid on three days.
 
 ```stet
-import local/rollback { Lifetime, PriorityQueue, Question, Queue, Undoable }
+import local/rollback { Lifetime, Question, Undoable }
 
-// Keeps the highest bid after each addition.
+// Keeps the highest bid after each addition, so it can only take back the latest one.
 type Auction { highs: List<Int> = [] }
 
-fn Auction.highest(self) -> Int? { @highs.last() }
+fn Auction.highest(self) -> Int { @highs.last() else 0 }
 
 Auction is Undoable {
-  fn add(edit self, bid: Int) { @highs.push(max(bid, @highest() else bid)) }
+  fn add(edit self, bid: Int) { @highs.push(max(bid, @highest())) }
   fn roll_back(edit self) { @highs.pop() }
 }
 
-test "bids come and go at known times" {
+fn main() {
   bids = [Lifetime { item: 90, from: 1, until: 5 }, Lifetime { item: 40, from: 2 }]
   questions = [0, 3, 5].map(day => Question { at: day, about: () })
   var auction = Auction {}
   answers = rollback.answer_timeline(edit auction, bids, questions, (then, _) => then.highest())
-  expect answers == [none, 90, 40]
-}
-
-test "the oldest bid leaves" {
-  var bids = Queue.new(Auction {})
-  for bid in [90, 40, 70] { bids.push(bid) }
-  expect bids.pop() == 90
-  expect bids.structure().highest() == 70
-}
-
-test "bids leave as they expire" {
-  var bids = PriorityQueue<Auction>.new(Auction {})
-  bids.push(40, priority: 30)
-  bids.push(90, priority: 10)
-  bids.push(70, priority: 20)
-  today = 15
-  while bids.lowest_priority() is some(expiry) and expiry <= today { bids.pop() }
-  expect bids.structure().highest() == 70
-}
-
-test "one lease is renewed, and another is withdrawn" {
-  var leases = PriorityQueue<Auction>.new(Auction {})
-  shop = leases.push(70, priority: 10)  // A rent of 70, until day 10.
-  office = leases.push(90, priority: 20)
-  leases.push(40, priority: 30)
-
-  expect leases.change_priority(shop, 25)
-  expect leases.priority_of(shop) == 25 and leases.lowest_priority() == 20
-
-  expect leases.withdraw(office) == 90
-  expect leases.structure().highest() == 70 and leases.priority_of(office) is none
-}
-
-test "a bid is corrected, and keeps its turn" {
-  var bids = PriorityQueue<Auction>.new(Auction {})
-  mistaken = bids.push(900, priority: 10)
-  bids.push(70, priority: 10)
-
-  // The old handle dies with its item, so keep the new one.
-  :swapped(was, corrected) = bids.swap(mistaken, 90) else panic("the bid had already left")
-  expect was == 900 and bids.structure().highest() == 90
-  expect bids.priority_of(corrected) == 10 and bids.priority_of(mistaken) is none
-
-  expect bids.pop() == 90
-  expect bids.swap(corrected, 95) == :not_waiting(95)
+  for index, question in questions {
+    Console.print("On day {question.at}, the highest bid is {answers[index]}.")
+  }
 }
 ```
 
-demo/ does all three with a union-find: `stet build demo/main.stet -o tmp/demo && tmp/demo`.
+To run it, start in the folder that has this README. These commands make a project beside it, and add the package to that project.
+
+```sh
+rollback=$PWD
+cd ..
+stet new auction tool empty
+cd auction
+stet add "$rollback" local/rollback
+```
+
+Save the program as src/main.stet, in place of the one that's there, and run `stet run`. It prints:
+
+```text
+On day 0, the highest bid is 0.
+On day 3, the highest bid is 90.
+On day 5, the highest bid is 40.
+```
+
+To use a structure of your own, give it `add` and `roll_back`, as `Auction` does. **Its answers mustn't depend on the order in which its items were added,** and `roll_back` has to undo the latest `add`, even one that changed nothing.
+
+To run any later example, put it in place of this program's `main`. There's also a demo that uses a timeline and both queues with a union-find. Run it in this folder with `stet run demo/main.stet`.
+
+## What you can rely on
+In short, it's proved that a timeline gives the right answers with few additions, that each queue gives up the right item, and that a handle reaches only its own item in the queue that gave it. It's only tested that your structure holds the same items as its queue, and that the queues are as cheap as this page says. [What's proved and what's only tested](#whats-proved-and-whats-only-tested) has the details and the limits.
 
 ## Timelines
 `answer_timeline(edit structure, lifetimes, questions, query)` calls `query(structure, question.about)` for each question, earliest first, and returns the answers in the order that you listed the questions. The query can read the structure, but not change it.
@@ -91,6 +70,31 @@ demo/ does all three with a union-find: `stet build demo/main.stet -o tmp/demo &
 - If your query runs a timeline of its own, catch that one's `BadTimeline` inside the query. Otherwise it's passed on like any failure, and looks like the outer timeline's, though its position is in the inner one's list.
 
 ## Queues
+Use a queue when you don't know in advance when items will leave. A `Queue` removes its oldest item, and a `PriorityQueue` removes the one with the lowest priority.
+
+```stet
+fn main() {
+  var recent = rollback.Queue.new(Auction {})
+  for bid in [90, 40, 70] { recent.push(bid) }
+  recent.pop()
+  Console.print("Without the oldest bid, the highest is {recent.structure().highest()}.")
+
+  // Each priority is the day on which the bid expires.
+  var bids = rollback.PriorityQueue<Auction>.new(Auction {})
+  bids.push(40, priority: 30)
+  bids.push(90, priority: 10)
+  bids.push(70, priority: 20)
+  today = 25
+  while bids.lowest_priority() is some(expiry) and expiry <= today { bids.pop() }
+  Console.print("Without the expired bids, the highest is {bids.structure().highest()}.")
+}
+```
+
+```text
+Without the oldest bid, the highest is 70.
+Without the expired bids, the highest is 40.
+```
+
 | Call | What it does |
 |-|-|
 | `new(structure)` | Starts an empty queue. Whatever the structure already holds stays in it |
@@ -105,6 +109,30 @@ Equal priorities leave oldest first. A priority is an Int unless you name anothe
 
 ### Handles
 A `Handle` names one item that was pushed or swapped into a `PriorityQueue`. You can copy it, compare it with `==`, and keep it in a Map as a key or a value.
+
+```stet
+fn main() {
+  var bids = rollback.PriorityQueue<Auction>.new(Auction {})
+  mistaken = bids.push(900, priority: 10)
+  renewed = bids.push(70, priority: 20)
+
+  // The old handle dies with its item, so keep the new one.
+  :swapped(was, corrected) = bids.swap(mistaken, 90) else panic("the bid had already left")
+  Console.print("With {was} corrected, the highest bid is {bids.structure().highest()}.")
+
+  bids.withdraw(corrected)
+  Console.print("With that withdrawn, it's {bids.structure().highest()}.")
+
+  bids.change_priority(renewed, 25)
+  if bids.priority_of(renewed) is some(day) { Console.print("That one now expires on day {day}.") }
+}
+```
+
+```text
+With 900 corrected, the highest bid is 90.
+With that withdrawn, it's 70.
+That one now expires on day 25.
+```
 
 | Call | What it does | If the item has left |
 |-|-|-|
@@ -140,40 +168,88 @@ Stet checks that line afresh in your project, and doesn't use the proofs below t
 So such a program can use an oldest-first queue, but not a priority queue or a timeline. **`must only panic explicitly` allows every call,** in a program or a library.
 
 ## Speed
-With a million items and a structure that does next to nothing, a timeline of a million questions takes about 0.7 s, a queue 0.06 s and a priority queue 0.3 s. Each makes 8 to 18 additions an item, and needs linear memory. A renewal takes about as long as a pop and a push. To measure it: `stet build bench/main.stet -o tmp/bench && tmp/bench`.
+With a million items and a structure that does next to nothing, a timeline of a million questions takes about 0.7 s, a queue 0.06 s and a priority queue 0.3 s. Each makes 8 to 18 additions an item, and needs linear memory. A renewal takes about as long as a pop and a push. To measure these times, run `stet build bench/main.stet -o tmp/bench && tmp/bench` in this folder.
 
-## What's proved
-A call that's proved here not to panic may still be refused under `must not panic`, as the table above shows.
+## What's proved and what's only tested
+A rule that's proved holds for every input, within [the limits below](#where-the-proofs-stop). A rule that's only tested has held for every input that was tried.
 
-On a timeline:
-- It's refused if a lifetime ends before it starts or a time is NaN, and never otherwise. The refusal names a real fault, and your structure is untouched.
-- Each question's answer is what your query returns for that question, from a structure that holds what it began with, and above that one copy of an item for each lifetime that takes in the question's time.
+### Proved of a timeline
+- A timeline is refused if a lifetime ends before it starts or a time is NaN, and never otherwise. The refusal names a real fault, and your structure is untouched.
+- Each question gets the answer that your query gives while the structure holds the items that are alive at that question's time, on top of what it began with. An item is held once for each of its lifetimes that covers that time.
 - Afterward the structure holds just what it began with, in the same order, even if the query failed. None of your own additions is ever rolled back.
 - For each of its lifetimes, an item is added at most twice for each binary digit in the number of questions.
-- It ends, and doesn't panic. The proof leaves out running out of stack, in a recursion that halves the questions each time.
+- The call ends, and doesn't panic. The proof leaves out running out of stack, in a recursion that halves the questions each time.
 
-In the queues, the proofs are about which items a queue has. That your structure holds those same items is only tested.
+### Proved of the queues
+These proofs are about which items a queue has. That your structure holds those same items is only tested.
 - `Queue.pop` removes the oldest item. `PriorityQueue.pop` removes the one whose present priority is lowest, and the oldest if several tie. Each returns none only when its queue is empty, and neither `push` nor `pop` loses or repeats another item. `size`, `is_empty` and `lowest_priority` are right.
 - Each push or swap gives a handle that its queue has never given before. After any calls, it reaches that item or nothing. It's dead once the item is popped, withdrawn or swapped out, and no calls revive it.
 - `priority_of` gives the present priority of the handle's item, `change_priority` changes just that, and `withdraw` removes and returns just that item. Each finds the item exactly when it's still waiting, and otherwise changes nothing. No call loses or repeats another item, or alters its priority, age or handle.
 - `swap` swaps exactly when the handle's item is waiting, and otherwise changes nothing and gives the new item back. It returns the old item, and the new one has its priority and age, which are all that `pop` goes by. Every other item keeps its priority, age and handle, and the size and lowest priority stay the same.
 - `Queue.push`, `lowest_priority`, and each queue's `pop` and `into_structure`, end without a panic. So do the four calls that take a handle, even another queue's, apart from a change to NaN and an overflow in the count of swaps. That `PriorityQueue.push` doesn't panic is only tested.
 
+### Only tested
+- A timeline calls your query once for each question, earliest first and in listed order on a tie. If the query fails, the timeline stops and passes the failure on.
+- An item that no question would see is never added.
+- On a timeline whose query fails, the queries still see the right items, and the limit on additions still holds.
+- After any calls of a queue, your structure holds what it began with and exactly the queue's items, and `into_structure` gives it back as it was.
+- An item that's swapped in leaves in the old one's turn, through a whole run of calls. That's proved of each call, but from push to pop only for a queue of two items.
+- A copy of a queue is unchanged by calls of the original, and earlier handles work in both.
+- The queues make no more additions than this page says, and the time of a timeline or of a run of cheap calls grows only a little faster than its size.
+- A priority queue reuses its room for handles, renewals and swaps. Beyond that, memory use isn't tested.
+- Other programs and libraries can import the package, use it with other types, and say the two `must` lines as the table above shows.
+
+### Checked at run time
+Every `push` and `change_priority` checks for a NaN priority, and panics on one, even if the item has left. A priority queue also panics if its count of pushes or of swaps passes 2⁶³.
+
 ### Where the proofs stop
-- Generic code is proved for the types that this project gives it: Ints, floats and lists of floats as times and priorities, a record as a time, Ints and `()` as items, and its own structures and queries. What's said above about a structure's contents and about panics is proved for a plain list of Ints, with Int times and priorities, in proved.stet. No proof can show that your `roll_back` undoes your `add`, or that your code doesn't panic.
-- What the structure holds on a timeline is proved of `answer_in_turn`, the inner function that does the work. proved.stet shows that `answer_timeline` passes it the same structure and lists, and does nothing more to the structure or the answers.
+- No proof here can show that your `roll_back` undoes your `add`, or that your code doesn't panic.
+- The package is generic, and is proved for the types that this project tries it with. Those are Ints, floats and lists of floats as times and priorities, a record as a time, Ints and `()` as items, and this project's own structures and queries.
+- What a structure holds, and that calls don't panic, is proved for one structure: a plain list of Ints, with Int times and priorities.
 - A timeline's answers are proved for a query that changes nothing and uses no ports. If the query fails, neither the answers nor the limit on additions is proved.
-- A queue keeps a record of its additions, in undo_stack.stet. One proof shows that the record is exactly the queue's items. Another shows that the structure follows the record as entries are pushed and popped, and ends as it began when they're all gone. No claim joins the two, or says that nothing else changes the record, so a new function in undo_stack.stet needs a place in proved.stet too.
+- A call that's proved not to panic may still be refused under `must not panic`, as [the table above](#if-you-say-must-not-panic) shows.
 
-### What's only tested
-- That the query is called once for each question, earliest first and in listed order on a tie, and that its failure stops the timeline and is passed on.
-- That an item that no question would see is never added.
-- That the queries see the right items, and the limit on additions holds, on a timeline whose query fails.
-- That the structure itself, after calls of a queue, holds what it began with and exactly the queue's items, and that `into_structure` gives it back as it was.
-- That an item that's swapped in leaves in the old one's turn through a whole run of calls. It's proved of each call, as above, and from push to pop only for a queue of two items.
-- That a copy of a queue is unchanged by calls of the original, and that earlier handles work in both.
-- How many additions the queues make, and how the time of timelines and queues grows. test/costs.stet runs 131,072 items through 42 patterns of calls, priorities and times. It also runs 100,000 leases through 40 mixes of renewals, pops and pushes, withdraws a million items that were just pushed, and swaps a million more. It withdraws 100,000 items and swaps a million that are next to leave. Generated tests check that such a withdrawal makes the same additions as a pop, and that an item that was just pushed or swapped in takes one rollback. Memory use isn't tested, beyond a check that a priority queue reuses its room for handles, renewals and swaps.
-- Other types of time and priority, and use from another project. test/importer.sh runs the example above, and proves and builds a program that imports the package. test/library.sh proves a generic library that does. test/must_lines.sh tries each call under the two `must` lines, and test/empty_items.sh releases a program whose items are `()`. slow/ordered_types.sh proves an importer for each of 16 ordered types. The gate doesn't run it, so run it when you change a proof.
+### In your own claims
+Your claims can build on the package's, and Stet then proves the ones that they need again for your types. The package has three names for this, none of which runs.
+- `rollback.makes_sense(lifetimes, questions)` is true exactly when a timeline won't be refused.
+- `Queue.items` lists an oldest-first queue's items, oldest first.
+- `holds_its_items` is a lemma of both queues, which you cite with `proof queue.holds_its_items()`. Each queue keeps a list of the additions that it hasn't rolled back, and the lemma says that those are exactly its items. It doesn't look inside your structure.
 
-### What's checked at run time
-A NaN priority is checked for on every `push` and `change_priority`, and panics, even if the item has left. So does a priority queue's count of pushes or of swaps, if it passes 2⁶³.
+`stet prove` proves the claim in this example.
+
+```stet
+fn replace_oldest(edit bids: rollback.Queue<Auction>, bid: Int) {
+  require not bids.is_empty()
+  claim bids.items() == (old bids).items()[1..] + [bid]
+
+  bids.pop()
+  bids.push(bid)
+}
+
+fn main() {
+  var bids = rollback.Queue.new(Auction {})
+  bids.push(90)
+  replace_oldest(edit bids, 40)
+  Console.print("The highest bid is {bids.structure().highest()}.")
+}
+```
+
+```text
+The highest bid is 40.
+```
+
+## For maintainers
+To check a change, run `stet prove --thorough`, and then `stet test --thorough --scripts`. If you changed a proof, also run `sh slow/ordered_types.sh`, which those two leave out because it takes some minutes. AGENTS.md says where each kind of test and proof goes.
+
+### How the proofs fit together
+- The rules about a structure's contents, about panics, and about runs of several calls are proved in proved.stet.
+- What the structure holds on a timeline is proved of `answer_in_turn`, the inner function that does the work. proved.stet shows that `answer_timeline` passes it the same structure and lists, and does nothing more to the structure or the answers.
+- A queue lists its additions in an `UndoStack`. `holds_its_items` shows that this list is exactly the queue's items. proved.stet shows that the structure follows the list as entries are pushed and popped, and ends as it began when they're all gone. No claim joins the two, or says that nothing else changes the list, so a new function in undo_stack.stet needs a place in proved.stet too.
+
+### What the scripts check
+- test/costs.stet runs 131,072 items through 42 patterns of calls, priorities and times, and 100,000 leases through 40 mixes of renewals, pops and pushes. It withdraws a million items that were just pushed, and swaps a million more. It also withdraws 100,000 items, and swaps a million, that are next to leave.
+- test/readme.sh runs this page's examples by the commands that it gives, and compares what they print.
+- test/importer.sh proves, builds and runs a program that imports the package, and test/library.sh proves a generic library that does.
+- test/must_lines.sh tries each call under the two `must` lines.
+- test/empty_items.sh releases a program whose items are `()`.
+- slow/ordered_types.sh proves an importer for each of 16 ordered types.

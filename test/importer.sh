@@ -9,10 +9,6 @@ set -eu
 . test/support/importing.sh
 start_project
 
-# The README's example, just as it's printed.
-sed -n '/^```stet$/,/^```$/p' "$package/README.md" | grep -v '^```' > readme.stet
-grep -q '^test "' readme.stet
-
 cat > main.stet <<'STET'
 import local/rollback { BadTimeline, Handle, Lifetime, PriorityQueue, Question, Queue, Undoable }
 
@@ -124,6 +120,18 @@ fn is_answered(from: (Int, F64), until: (Int, F64), questions: [Question<(), (In
   stays = [Lifetime<Text, (Int, F64)> { item: "ann", from, until }]
   _ = rollback.answer_timeline(edit guests, stays, questions, (_, _) => ()) catch _ { return false }
   true
+}
+
+test "a handle works until its guest is withdrawn, swapped out or popped" {
+  var guests = PriorityQueue<Guests>.new(Guests {})
+  ann = guests.push("ann", priority: 10)
+  bo = guests.push("bo", priority: 20)
+  expect guests.change_priority(ann, 25) and guests.lowest_priority() == 20
+  expect guests.withdraw(bo) == "bo" and guests.priority_of(bo) is none
+
+  :swapped(_, cy) = guests.swap(ann, "cy") else panic("ann had already left")
+  expect guests.priority_of(cy) == 25 and guests.priority_of(ann) is none
+  expect guests.pop() == "cy" and guests.swap(cy, "di") == :not_waiting("di")
 }
 
 fn main() {

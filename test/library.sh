@@ -17,6 +17,7 @@ pub fn slide<S: Undoable + Owned>(edit window: Queue<S>, take item: S.Item) {
 
   window.push(item)
   _ = window.pop()
+  proof window.holds_its_items()
 }
 
 pub fn renew<S: Undoable + Owned>(edit leases: PriorityQueue<S>, expiry: Int) {
@@ -43,6 +44,7 @@ pub fn correct<S: Undoable + Owned>(
 ) -> rollback.Swap<S.Item> {
   claim leases.size() == (old leases).size() and leases.priority_of(lease) is none
 
+  proof leases.holds_its_items()
   leases.swap(lease, item)
 }
 
