@@ -1,5 +1,5 @@
-# Scripts source this, from the package's top, to try the package as another project would. It has no
-# #! line, so that `stet test --scripts` doesn't take it for a test.
+# Scripts source this, from the package's top, to try the package as another project would. It has
+# no #! line, so that `stet test --scripts` doesn't take it for a test.
 
 package=$PWD
 scratch=$(mktemp -d)
